@@ -1,0 +1,99 @@
+// How a treat that the toddler sees becomes one that he wants, and which one he reaches for.
+import ./geometry { Point }
+import ./goods { Treat }
+
+pub const ticks_to_crave = 42
+pub const arm_length = 78
+
+// A look adds this much interest on each tick, and looking away takes off just one, so glimpses add
+// up unless they're far apart.
+const interest_per_look = 6
+pub const full_interest = ticks_to_crave * interest_per_look
+
+const faintest_craving = 100
+const new_craving = 400
+pub const strongest_craving = 1000
+
+pub type Feeling = curious(interest: Int) | craving(strength: Int) | satisfied
+
+// One treat, where it's displayed, and how he feels about it.
+pub type Temptation {
+  pub readonly treat: Treat,
+  pub readonly at: Point,
+  pub readonly feeling: Feeling,
+  pub readonly ticks_seen: Int,
+}
+  // He craves, and so can grab, only what he has seen for long enough.
+  claim @feeling is :curious(_) or @ticks_seen >= ticks_to_crave
+  claim if @feeling is :curious(interest) { 0 <= interest <= @ticks_seen * interest_per_look }
+  claim if @feeling is :craving(strength) { faintest_craving <= strength <= strongest_craving }
+
+pub fn Temptation.new(treat: Treat, at: Point) -> Temptation {
+  claim result.ticks_seen == 0 and result.treat == treat and result.at == at
+
+  Temptation { treat, at, feeling: :curious(0), ticks_seen: 0 }
+}
+
+pub fn Temptation.is_craved(self) -> Bool { @feeling is :craving(_) }
+
+pub fn Temptation.strength(self) -> Int {
+  if @feeling is :craving(strength) { strength } else { 0 }
+}
+
+pub fn Temptation.after_tick(self, is_seen: Bool) -> Temptation {
+  claim result.ticks_seen == @ticks_seen + (if is_seen { 1 } else { 0 })
+
+  // Out of sight, a craving never starts or grows.
+  claim is_seen or result.strength() <= @strength()
+
+  // He never forgets a craving, or where it was.
+  claim if @is_craved() { result.is_craved() }
+  claim result.treat == @treat and result.at == @at
+
+  feeling: Feeling = match @feeling {
+    :curious(interest) if not is_seen => :curious(max(interest - 1, 0))
+    :curious(interest) if interest + interest_per_look >= full_interest => :craving(new_craving)
+    :curious(interest) => :curious(interest + interest_per_look)
+    :craving(strength) if is_seen => :craving(min(strength + interest_per_look, strongest_craving))
+    :craving(strength) => :craving(max(strength - 1, faintest_craving))
+    :satisfied => :satisfied
+  }
+
+  Temptation { ..self, feeling, ticks_seen: if is_seen { @ticks_seen + 1 } else { @ticks_seen } }
+}
+
+pub fn Temptation.satisfy(edit self) {
+  proved require @is_craved()
+
+  @feeling = :satisfied
+}
+
+// He remembers where it is, so it doesn't matter which way he's facing.
+pub fn Temptation.is_craved_within_reach(self, seat: Point) -> Bool {
+  @is_craved() and seat.is_within(arm_length, @at)
+}
+
+// The position of the temptation that he reaches for. Of two that are equally strong, it's the
+// first.
+pub fn reach_for(temptations: [Temptation], seat: Point) -> Int? {
+  claim (result is none) == not temptations.any(it => it.is_craved_within_reach(seat))
+  claim if result is some(chosen) {
+    0 <= chosen < temptations.size
+      and temptations[chosen].is_craved_within_reach(seat)
+      and every other in temptations {
+        if other.is_craved_within_reach(seat) { other.strength() <= temptations[chosen].strength() }
+      }
+  }
+
+  // He never reaches for something that he hasn't had a good look at.
+  claim if result is some(chosen) { temptations[chosen].ticks_seen >= ticks_to_crave }
+
+  var chosen: Int? = none
+  for i, temptation in temptations {
+    if not temptation.is_craved_within_reach(seat) { continue }
+    if chosen is some(best) and temptations[best].strength() >= temptation.strength() { continue }
+    chosen = i
+  }
+
+  chosen
+}
