@@ -1,0 +1,69 @@
+// How close the toddler is to screaming. His fuss is his boredom, which builds all trip, plus his
+// upset, which comes and goes.
+import ./goods { Treat }
+
+pub const ticks_per_second = 60
+
+pub const meltdown_fuss = 100_000
+pub const near_tantrum_fuss = 70_000
+
+// He has to calm down this far before another near tantrum counts, so that one isn't counted twice.
+const recovered_fuss = 50_000
+
+// These are amounts for each tick.
+const calming = 70
+const calming_when_distracted = 330
+const fun_of_distraction = 70
+
+pub table Mood | label: Str        | seconds_of_patience: Int | touchiness: Int {
+  rested       | "Just napped"     | 240                      | 2
+  hungry       | "Before lunch"    | 140                      | 3
+  overtired    | "Skipped his nap" | 75                       | 4
+}
+
+pub type Cause = treat(Treat) | crash | dizziness | boredom
+
+pub data Trouble { cause: Cause, size: Size }
+pub data Outburst { cause: Cause, tick: Int }
+
+pub type Temper {
+  pub readonly mood: Mood,
+  pub readonly boredom: Int = 0,
+  pub readonly upset: Int = 0,
+  pub readonly is_on_the_brink: Bool = false,
+  pub readonly near_tantrums: List<Outburst> = [],
+  pub readonly meltdown: Outburst? = none,
+}
+
+pub fn Temper.new(mood: Mood) -> Temper { Temper { mood } }
+
+pub fn Temper.fuss(self) -> Int { min(@boredom + @upset, meltdown_fuss) }
+pub fn Temper.percent(self) -> Int { @fuss() * 100 / meltdown_fuss }
+
+pub fn Temper.soothe(edit self) { @upset = 0 }
+
+pub fn Temper.endure(edit self, troubles: [Trouble], is_distracted: Bool, tick: Int) {
+  // A distraction buys time.
+  claim if is_distracted and troubles.is_empty() and old @boredom > 0 { @boredom < old @boredom }
+
+  if is_distracted {
+    @boredom = max(@boredom - fun_of_distraction, 0)
+    @upset = max(@upset - calming_when_distracted, 0)
+  } else {
+    @boredom += meltdown_fuss.ceil_div(@mood.seconds_of_patience * ticks_per_second)
+    if troubles.is_empty() { @upset = max(@upset - calming, 0) }
+  }
+
+  @upset += troubles.sum(it => it.size) * @mood.touchiness
+  @keep_score(Outburst { cause: troubles.max_by(it => it.size)?.cause else :boredom, tick })
+}
+
+fn Temper.keep_score(edit self, outburst: Outburst) {
+  if @fuss() < recovered_fuss { @is_on_the_brink = false }
+  if @fuss() >= near_tantrum_fuss and not @is_on_the_brink {
+    @is_on_the_brink = true
+    @near_tantrums.push(outburst)
+  }
+
+  if @fuss() == meltdown_fuss and @meltdown is none { @meltdown = outburst }
+}

@@ -1,0 +1,38 @@
+fn pass(edit temper: Temper, ticks: Int, is_distracted: Bool = false) {
+  for tick in 0..ticks { temper.endure([], is_distracted, tick) }
+}
+
+fn upset_by(edit temper: Temper, cause: Cause, size: Size, tick: Int) {
+  temper.endure([Trouble { cause: :dizziness, size: 1 }, Trouble { cause, size }], false, tick)
+}
+
+test "boredom alone ends in a near tantrum and then a meltdown" {
+  var temper = Temper(:overtired)
+  pass(edit temper, 70 * ticks_per_second)
+  expect temper.near_tantrums.map(it => it.cause) == [:boredom] and temper.meltdown is none
+  pass(edit temper, 5 * ticks_per_second)
+  expect temper.meltdown?.cause == :boredom and temper.percent() == 100
+}
+
+test "a near tantrum is blamed on the worst trouble, and counts once until he has recovered" {
+  var temper = Temper(:rested)
+  upset_by(edit temper, :treat(:donut), 35_000, 7)
+  pass(edit temper, 60)
+  expect temper.percent() == 66
+  upset_by(edit temper, :crash, 3000, 8)
+  expect temper.near_tantrums == [Outburst { cause: :treat(:donut), tick: 7 }]
+
+  pass(edit temper, 400)
+  upset_by(edit temper, :crash, 15_000, 9)
+  expect temper.near_tantrums.map(it => it.cause) == [:treat(:donut), :crash]
+}
+
+test "a second of distraction undoes ten seconds of boredom" {
+  var temper = Temper(:rested)
+  pass(edit temper, 1200)
+  expect temper.fuss() == 8400
+  pass(edit temper, 60, is_distracted: true)
+  expect temper.fuss() == 4200
+  pass(edit temper, 600, is_distracted: true)
+  expect temper.fuss() == 0
+}
