@@ -1,0 +1,48 @@
+// What the till prints for a cart.
+import ./goods { Item, Usd }
+
+// Groceries aren't taxed, but treats are.
+pub const tax_percent = 8
+
+pub data Line { item: Item, price: Usd }
+
+pub type Receipt {
+  pub readonly purchases: List<Line>,
+  pub readonly grabbed: List<Line>,
+  pub readonly subtotal: Usd,
+  pub readonly tax: Usd,
+  pub readonly total: Usd,
+}
+  // Every line has the shelf's price, and they add up to the cent.
+  claim every line in @purchases { line.item is :grocery(_) and line.price == line.item.price() }
+  claim every line in @grabbed { line.item is :treat(_) and line.price == line.item.price() }
+  claim @subtotal.units == @purchases.sum(it => it.price.units) + @grabbed.sum(it => it.price.units)
+  claim @total.units == @subtotal.units + @tax.units
+  // The tax is never more than half a cent from the exact amount.
+  claim -50 < @tax.units * 100 - @grabbed.sum(it => it.price.units) * tax_percent <= 50
+
+pub fn ring_up(cart: [Item]) -> Receipt {
+  // Each item is on the receipt just as many times as it's in the cart.
+  claim every item: Item {
+    result.purchases.count(it => it.item == item) + result.grabbed.count(it => it.item == item)
+      == cart.count(it => it == item)
+  }
+
+  // Nobody pays for more or less than they wheel out.
+  claim result.subtotal.units == cart.sum(it => it.price().units)
+
+  var purchases = List<Line>(), grabbed = List<Line>()
+  for at, item in cart {
+    invariant purchases.sum(it => it.price.units) + grabbed.sum(it => it.price.units)
+      == cart[..at].sum(it => it.price().units)
+
+    line = Line { item, price: item.price() }
+    if item is :grocery(_) { purchases.push(line) } else { grabbed.push(line) }
+  }
+
+  subtotal = Usd.units(cents(purchases) + cents(grabbed))
+  tax = Usd.units((cents(grabbed) * tax_percent + 50).floor_div(100))
+  Receipt { purchases, grabbed, subtotal, tax, total: subtotal + tax }
+}
+
+fn cents(lines: [Line]) -> Int { lines.sum(it => it.price.units) }
