@@ -1,0 +1,52 @@
+fn gaze_at(target: Point, x: Int, y: Int) -> Gaze { Gaze { eye: Point { x, y }, ahead: target } }
+
+fn stare(edit toddler: Toddler, gaze: Gaze, ticks: Int) {
+  for _ in 0..ticks { toddler.look(gaze) }
+}
+
+fn stretch(edit toddler: Toddler, seat: Point, ticks: Int) -> List<Treat> {
+  var grabbed = List<Treat>()
+  for _ in 0..ticks {
+    if toddler.reach(seat) is some(treat) { grabbed.push(treat) }
+  }
+
+  grabbed
+}
+
+const by_the_cookies = gaze_at(treat_place(:cookie), 800, 430)
+
+test "he craves the cookies in his aisle, and not the cereal behind them" {
+  var toddler = Toddler()
+  stare(edit toddler, by_the_cookies, 600)
+  expect by_the_cookies.sees(treat_place(:cereal), [])
+  expect toddler.cravings().map(it => it.treat) == [:cookie]
+}
+
+test "he grabs a craving once, after an unbroken stretch" {
+  var toddler = Toddler()
+  expect stretch(edit toddler, by_the_cookies.eye, 100) == []
+  stare(edit toddler, by_the_cookies, 42)
+  expect stretch(edit toddler, by_the_cookies.eye, 35) == []
+  expect stretch(edit toddler, Point { x: 820, y: 430 }, 1) == []
+  expect stretch(edit toddler, by_the_cookies.eye, 35) == []
+  expect stretch(edit toddler, by_the_cookies.eye, 100) == [:cookie]
+  expect toddler.cravings().is_empty()
+}
+
+test "he pines for a craving that's behind him, until it's far away" {
+  var toddler = Toddler()
+  stare(edit toddler, by_the_cookies, 42)
+  expect toddler.longings(by_the_cookies.eye) == [Trouble { cause: :treat(:cookie), size: 55 }]
+  stare(edit toddler, gaze_at(Point { x: 900, y: 430 }, 800, 430), 1)
+  expect toddler.longings(by_the_cookies.eye) == [Trouble { cause: :treat(:cookie), size: 21 }]
+  expect toddler.longings(Point { x: 800, y: 600 }) == []
+}
+
+test "the lobsters keep his eyes off the candy for five seconds, and then never again" {
+  var toddler = Toddler()
+  up_the_aisle = gaze_at(Distraction.lobsters.at, 1024, 420)
+  stare(edit toddler, up_the_aisle, 300)
+  expect toddler.watching == :lobsters and toddler.in_view.is_empty()
+  stare(edit toddler, up_the_aisle, 1)
+  expect toddler.watching is none and toddler.in_view == [:lollipop, :gummy_bear]
+}
