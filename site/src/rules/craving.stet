@@ -40,6 +40,10 @@ pub fn Temptation.strength(self) -> Int {
   if @feeling is :craving(strength) { strength } else { 0 }
 }
 
+pub spec fn Temptation.is_no_keener_than(self, earlier: Temptation) -> Bool {
+  @ticks_seen == earlier.ticks_seen and @strength() <= earlier.strength()
+}
+
 pub fn Temptation.after_tick(self, is_seen: Bool) -> Temptation {
   claim result.ticks_seen == @ticks_seen + (if is_seen { 1 } else { 0 })
 

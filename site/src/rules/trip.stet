@@ -1,0 +1,135 @@
+// One trip through the store, from the door to the till.
+import math { pi, tau }
+import random
+import ./cart { Cart, Steering }
+import ./craving { Temptation, reach_for }
+import ./floor_plan { grocery_place, shelves }
+import ./geometry { Point }
+import ./goods { Grocery, Item }
+import ./sight { Gaze }
+import ./temper { Mood, Temper, Trouble, ticks_per_second }
+import ./toddler { Toddler }
+import ./vector { Vector }
+
+pub const list_size = 9
+pub const picking_range = 72
+
+// The parent needs a free hand to pick or pay, so the cart can't be spinning faster than this.
+const steady_spin = 1.5
+const crash_speed = 150.0
+const dizzy_twirl = 2.0 * tau
+
+pub type Errand = pick(Grocery) | pay
+
+pub table ticks_needed(errand: Errand) -> Int {
+  :pick(_) => 48
+  :pay     => 120
+}
+
+pub type Trip {
+  pub readonly list: List<Grocery>,
+  pub readonly temper: Temper,
+  pub readonly toddler: Toddler = Toddler(),
+  pub readonly cart: Cart = Cart { position: Vector.at(floor_plan.entrance), heading: -pi / 2.0 },
+  pub readonly basket: List<Item> = [],
+  pub readonly ticks: Int = 0,
+  pub readonly errand: Errand? = none,
+  pub readonly errand_ticks: Int = 0,
+  pub readonly has_paid: Bool = false,
+  pub readonly crashes: Int = 0,
+  pub readonly pirouettes: Int = 0,
+  // This is how far the cart has turned since it was last steady.
+  twirl: F64 = 0.0,
+}
+  // Nobody is ever charged for a treat that he hasn't seen.
+  claim every item in @basket {
+    if item is :treat(treat) { @toddler.has_had_a_good_look_at(treat) }
+  }
+
+pub fn Trip.new(seed: Int, mood: Mood) -> Trip {
+  Trip { list: shopping_list(seed), temper: Temper(mood) }
+}
+
+// The birthday candles are on every list, since they're halfway down the candy aisle.
+fn shopping_list(seed: Int) -> List<Grocery> {
+  var rng = random.new(seed)
+  chosen = rng.sample(Grocery.all.filter(it => it != :candles), list_size - 1)
+  Grocery.all.filter(it => it == :candles or chosen.has(it))
+}
+
+pub fn Trip.seat(self) -> Point { @cart.position.rounded() }
+pub fn Trip.is_over(self) -> Bool { @has_paid or @temper.meltdown is not none }
+pub fn Trip.is_dizzy(self) -> Bool { @twirl > dizzy_twirl }
+
+pub fn Trip.still_needed(self) -> List<Grocery> {
+  @list.filter(it => not @basket.has(:grocery(it)))
+}
+
+pub fn Trip.reaching_for(self) -> Temptation? {
+  @toddler.temptations[try reach_for(@toddler.temptations, @seat())]
+}
+
+pub fn Trip.tick(edit self, steering: Steering) {
+  // A craving starts or grows only while he can see the treat from where the cart now is.
+  claim @toddler.temptations.size == old @toddler.temptations.size
+  claim every i, before in old @toddler.temptations {
+    @cart.gaze().sees(before.at, shelves) or @toddler.temptations[i].is_no_keener_than(before)
+  }
+
+  // The cart can't change once its receipt is printed.
+  claim if old @is_over() { identical(self, old self) }
+
+  if @is_over() { return }
+  @ticks += 1
+  jolts = @drive(steering)
+  @mind_toddler(@cart.gaze())
+  @temper.endure(jolts + @toddler.longings(@seat()), @toddler.watching is not none, @ticks)
+  if not @is_over() { @run_errand() }
+}
+
+// Returns whatever he didn't like about the ride.
+fn Trip.drive(edit self, steering: Steering) -> List<Trouble> {
+  var jolts = List<Trouble>()
+  is_wet = floor_plan.spill.has(@seat())
+  if @cart.roll(steering, is_wet, floor_plan.obstacles) > crash_speed {
+    @crashes += 1
+    jolts.push(Trouble { cause: :crash, size: 4000 })
+  }
+
+  turns_before = (@twirl / tau).floor()
+  @twirl = if @is_steady() { 0.0 } else { @twirl + @cart.spin.abs() / F64(ticks_per_second) }
+  if (@twirl / tau).floor() > turns_before { @pirouettes += 1 }
+  if @is_dizzy() { jolts.push(Trouble { cause: :dizziness, size: 70 }) }
+  jolts
+}
+
+fn Trip.is_steady(self) -> Bool { @cart.spin.abs() <= steady_spin }
+
+fn Trip.mind_toddler(edit self, gaze: Gaze) {
+  @toddler.look(gaze)
+  if @toddler.reach(gaze.eye) is some(treat) {
+    @basket.push(:treat(treat))
+    @temper.soothe()
+  }
+}
+
+fn Trip.run_errand(edit self) {
+  here = @errand_here()
+  @errand_ticks = if here == @errand { @errand_ticks + 1 } else { 1 }
+  @errand = here
+  errand = here else return
+  if @errand_ticks < ticks_needed(errand) { return }
+
+  @errand = none
+  match errand {
+    :pick(grocery) => @basket.push(:grocery(grocery))
+    :pay => @has_paid = true
+  }
+}
+
+fn Trip.errand_here(self) -> Errand? {
+  if not @is_steady() { return none }
+  needed = @still_needed()
+  if needed.is_empty() and floor_plan.checkout.has(@seat()) { return :pay }
+  :pick(try needed.first_where(it => @seat().is_within(picking_range, grocery_place(it))))
+}

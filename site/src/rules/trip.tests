@@ -1,0 +1,76 @@
+const facing_west = 0.0
+const facing_east = pi
+const facing_north = pi / 2.0
+
+// The heading is named for the way that the toddler faces.
+fn park(edit trip: Trip, x: F64, y: F64, heading: F64) {
+  trip.cart = Cart { position: Vector { x, y }, heading }
+}
+
+fn run(edit trip: Trip, ticks: Int, steering: Steering = Steering {}) {
+  for _ in 0..ticks { trip.tick(steering) }
+}
+
+fn trip_for_milk() -> Trip { Trip { list: [:milk], temper: Temper(:hungry) } }
+
+test "every list has nine different things, and the candles are one" (seed: Int) {
+  list = Trip(seed, :rested).list
+  expect list.size == 9 and Set.of(list).size == 9 and list.has(:candles)
+}
+
+test "waiting by a grocery picks it once, if it's on the list" {
+  var trip = trip_for_milk()
+  park(edit trip, 1240.0, 120.0, facing_north)
+  run(edit trip, 100)
+  park(edit trip, 1440.0, 120.0, facing_north)
+  run(edit trip, 47)
+  expect trip.basket == []
+  run(edit trip, 200)
+  expect trip.basket == [:grocery(:milk)] and trip.still_needed() == []
+}
+
+test "nothing can be picked during a pirouette, and a third one makes him dizzy" {
+  var trip = trip_for_milk()
+  park(edit trip, 1440.0, 120.0, facing_north)
+  run(edit trip, 180, steering: Steering { twist: -1.0 })
+  expect trip.basket == [] and trip.pirouettes == 1 and not trip.is_dizzy()
+  run(edit trip, 30, steering: Steering { twist: -1.0 })
+  expect trip.pirouettes == 2 and trip.is_dizzy() and trip.temper.upset > 0
+}
+
+test "the till takes payment only for a finished list" {
+  var trip = trip_for_milk()
+  park(edit trip, 1420.0, 780.0, facing_east)
+  run(edit trip, 200)
+  expect not trip.is_over()
+  trip.basket = [:grocery(:milk)]
+  run(edit trip, 200)
+  expect trip.has_paid and trip.ticks == 320
+}
+
+test "a treat that he can see and reach ends up in the cart, and quiets him" {
+  var trip = trip_for_milk()
+  park(edit trip, 800.0, 430.0, facing_west)
+  run(edit trip, 76)
+  expect trip.reaching_for()?.treat == :cookie and trip.temper.upset > 0
+  run(edit trip, 1)
+  expect trip.basket == [:treat(:cookie)] and trip.temper.upset == 0
+}
+
+test "a treat that he can see but can't reach ends the trip in a meltdown" {
+  var trip = trip_for_milk()
+  park(edit trip, 825.0, 430.0, facing_west)
+  run(edit trip, 600)
+  expect trip.temper.meltdown?.cause == :treat(:cookie)
+  expect trip.is_over() and not trip.has_paid and trip.basket == []
+}
+
+test "a crash upsets him, and a nudge doesn't" {
+  var trip = trip_for_milk()
+  park(edit trip, 60.0, 780.0, facing_west)
+  run(edit trip, 60, steering: Steering { push: Vector { x: -1.0 } })
+  expect trip.crashes == 0 and trip.temper.upset == 0
+  park(edit trip, 170.0, 780.0, facing_west)
+  run(edit trip, 60, steering: Steering { push: Vector { x: -1.0 } })
+  expect trip.crashes == 1 and trip.temper.percent() > 10
+}
