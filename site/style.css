@@ -1,5 +1,6 @@
 @import "stet/look";
 @import "./styles/store.css";
+@import "./styles/scene.css";
 
 @palette { color: #d6246e }
 
@@ -10,6 +11,7 @@
   --candy: #ff4f9a;
   --leaf: #14915c;
   --sun: #ffd23f;
+  --skin: #ffd0a8;
   --radius: 12px;
   --font-sans: ui-rounded, "Nunito", "Trebuchet MS", system-ui, sans-serif;
   --font-heading: var(--font-sans);

@@ -1,7 +1,8 @@
-import ./scene/fixtures { Store }
+import ./controls
+import ./scene/scene { Scene }
 
 view Page() {
-  <main class="game">
-    <div class="stage"><div class="world"><Store/></div></div>
+  <main class="game" on.keydown={controls.press_key(event)} on.keyup={controls.release_key(event)}>
+    <div class="stage"><Scene/></div>
   </main>
 }

@@ -1,0 +1,55 @@
+// The parent, the toddler and the cart, from above. The cart's nose points along the x axis.
+import ../rules/cart { Cart }
+import ../rules/goods { Item }
+import ./goods_art { ItemArt }
+import ./shapes { coordinates }
+
+pub view Family(cart: Cart, basket: [Item]) {
+  degrees = cart.heading.to_degrees()
+
+  <g
+    class="family inked"
+    transform="translate({coordinates(cart.position)}) rotate({degrees.to_fixed(1)})"
+  >
+    <rect class="shadows" x="-46" y="-23" width="94" height="46" rx="20" stroke="none"/>
+    <Wheels degrees={(cart.velocity.angle().to_degrees() - degrees).round()}/>
+    <path fill="#eef3f7" d="M-13-20L41-16Q45-16 45-12V12Q45 16 41 16L-13 20Z"/>
+    <path class="wires" d="M18-17V17M27-16V16M36-15V15M10-9H44M10 0H44M10 9H44"/>
+    <Basket items={basket}/>
+    <rect fill="#e8433f" x="-20" y="-21" width="6" height="42" rx="3"/>
+    <Parent/>
+    <Child/>
+  </g>
+}
+
+// Each wheel swivels to follow the way that the cart is really going.
+view Wheels(degrees: F64) {
+  for i, (x, y) in [(-7, -22), (-7, 22), (39, -19), (39, 19)] key i {
+    <path stroke-width="5" d="M-4 0H4" transform="translate({x} {y}) rotate({degrees})"/>
+  }
+}
+
+view Basket(items: [Item]) {
+  <g class="basket">
+    for i, item in items key i {
+      <g transform="translate({36 - i * 7 % 18} {i * 13 % 21 - 10}) rotate({i * 70}) scale(0.5)">
+        <ItemArt item={item}/>
+      </g>
+    }
+  </g>
+}
+
+view Parent() {
+  <path fill="#3f7fd1" d="M-20-18L-36-21Q-45-20-45 0T-36 21L-20 18V11L-31 11V-11L-20-11Z"/>
+  <circle class="skin" cx="-18" cy="-14" r="4"/>
+  <circle class="skin" cx="-18" cy="14" r="4"/>
+  <circle fill="#5a3a2c" cx="-36" r="10"/>
+  <circle fill="#5a3a2c" cx="-43" r="4.5"/>
+}
+
+view Child() {
+  <ellipse fill="#ffd23f" cx="2" rx="9" ry="17"/>
+  <circle class="skin" r="12"/>
+  <path fill="#b5622d" d="M1-12A12 12 0 0 1 1 12Q6 5 0 0Q6-5 1-12Z"/>
+  <path stroke-width="3.5" d="M-6-4.5h0M-6 4.5h0"/>
+}
