@@ -10,6 +10,7 @@ const tick_ms = 1000.0 / F64(ticks_per_second)
 const longest_frame_ms = 100.0
 
 pub var trip = Trip(0, :rested)
+pub live still_needed = @trip.still_needed()
 
 // Frames fall between ticks, so the cart is drawn part of the way from where it last was.
 var previous_cart = @trip.cart

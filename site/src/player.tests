@@ -24,3 +24,40 @@ pub fn place_of(tab: BrowserTab, selector: Str) -> Vector {
 
 pub fn cart_place(tab: BrowserTab) -> Vector { place_of(tab, ".family") }
 pub fn cart_degrees(tab: BrowserTab) -> F64 { numbers(tab, ".family", "transform")[2] }
+
+// Holds whichever keys lead toward a place, and turn the cart's nose toward `degrees`, a few frames
+// at a time, until `is_done` says so.
+pub fn steer_until(tab: BrowserTab, goal: Vector, degrees: F64, is_done: fn() -> Bool) {
+  var last_place = cart_place(tab), last_degrees = cart_degrees(tab)
+  for _ in 0..400 {
+    if is_done() { return }
+    (place, facing) = (cart_place(tab), cart_degrees(tab))
+
+    // The cart drifts, so this aims from where it's about to be.
+    error = goal - place - (place - last_place) * 5.0
+    turn = degrees - facing - (facing - last_degrees) * 3.0
+    keys =
+      key_for(error.x, "left", "right") + key_for(error.y, "up", "down") + key_for(turn, "q", "e")
+    for key in keys { tab.key_down(key) }
+    wait(50ms)
+    for key in keys { tab.key_up(key) }
+    (last_place, last_degrees) = (place, facing)
+  }
+
+  panic("the cart is stuck at {cart_place(tab).x}, {cart_place(tab).y}")
+}
+
+fn key_for(error: F64, less: Str, more: Str) -> List<Text> {
+  if error.abs() < 6.0 { [] } else if error < 0.0 { [less] } else { [more] }
+}
+
+pub fn drive_to(tab: BrowserTab, x: F64, y: F64, degrees: F64) {
+  goal = Vector { x, y }
+  steer_until(tab, goal, degrees, () => (cart_place(tab) - goal).length() < 15.0)
+}
+
+// These are the cart's headings, named for the way that the toddler then faces.
+pub const facing_south = -90.0
+pub const facing_west = 0.0
+pub const facing_north = 90.0
+pub const facing_east = -180.0

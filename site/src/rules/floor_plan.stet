@@ -76,12 +76,12 @@ pub table grocery_place(grocery: Grocery) -> Point {
   :soup     => at(654, 520)
   :candles  => at(1094, 425)
   :diapers  => at(1314, 490)
-  :peas     => at(1534, 470)
+  :peas     => at(1534, 540)
 }
 
 pub table treat_place(treat: Treat) -> Point {
   :balloon    => at(410, 824)
-  :cupcake    => at(230, 66)
+  :cupcake    => at(420, 66)
   :donut      => at(474, 228)
   :cereal     => at(514, 450)
   :cookie     => at(734, 430)
@@ -91,7 +91,7 @@ pub table treat_place(treat: Treat) -> Point {
   :toffee     => at(1094, 545)
   :dinosaur   => at(1314, 385)
   :duck       => at(1354, 228)
-  :ice_cream  => at(1534, 350)
+  :ice_cream  => at(1534, 430)
   :soda       => at(780, 834)
   :gumballs   => at(1280, 834)
 }

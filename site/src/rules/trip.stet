@@ -34,7 +34,7 @@ pub type Trip {
   pub readonly basket: List<Item> = [],
   pub readonly ticks: Int = 0,
   pub readonly errand: Errand? = none,
-  pub readonly errand_ticks: Int = 0,
+  errand_ticks: Int = 0,
   pub readonly has_paid: Bool = false,
   pub readonly crashes: Int = 0,
   pub readonly pirouettes: Int = 0,
@@ -63,6 +63,10 @@ pub fn Trip.is_dizzy(self) -> Bool { @twirl > dizzy_twirl }
 
 pub fn Trip.still_needed(self) -> List<Grocery> {
   @list.filter(it => not @basket.has(:grocery(it)))
+}
+
+pub fn Trip.ticks_spent_on(self, errand: Errand) -> Int {
+  if @errand == errand { @errand_ticks } else { 0 }
 }
 
 pub fn Trip.reaching_for(self) -> Temptation? {

@@ -1,10 +1,12 @@
 // The parent, the toddler and the cart, from above. The cart's nose points along the x axis.
 import ../rules/cart { Cart }
+import ../rules/geometry { Point }
 import ../rules/goods { Item }
+import ../rules/vector { Vector }
 import ./goods_art { ItemArt }
 import ./shapes { coordinates }
 
-pub view Family(cart: Cart, basket: [Item]) {
+pub view Family(cart: Cart, basket: [Item], reaching_to: Point?) {
   degrees = cart.heading.to_degrees()
 
   <g
@@ -18,6 +20,9 @@ pub view Family(cart: Cart, basket: [Item]) {
     <Basket items={basket}/>
     <rect fill="#e8433f" x="-20" y="-21" width="6" height="42" rx="3"/>
     <Parent/>
+    if reaching_to is some(target) {
+      <Arm offset={Vector.at(target) - cart.position} heading={cart.heading}/>
+    }
     <Child/>
   </g>
 }
@@ -52,4 +57,14 @@ view Child() {
   <circle class="skin" r="12"/>
   <path fill="#b5622d" d="M1-12A12 12 0 0 1 1 12Q6 5 0 0Q6-5 1-12Z"/>
   <path stroke-width="3.5" d="M-6-4.5h0M-6 4.5h0"/>
+}
+
+view Arm(offset: Vector, heading: F64) {
+  length = max(offset.length() - 12.0, 0.0).round()
+
+  <g class="arm" transform="rotate({(offset.angle() - heading).to_degrees().to_fixed(1)})">
+    <path class="skin" d="M0-4H{length}V4H0Z"/>
+    <path fill="#ffd23f" d="M0-5H24V5H0Z"/>
+    <path class="skin" d="M{length}-4l3-6l3 1l-1 4l7-1l1 3l-4 2l5 1v3h-6l3 3l-2 2l-9-4"/>
+  </g>
 }

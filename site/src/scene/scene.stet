@@ -2,9 +2,13 @@
 import math { pi }
 import ../game
 import ../rules/cart { Cart }
-import ../rules/floor_plan
+import ../rules/floor_plan { Distraction }
 import ../rules/sight { sight_range }
+import ../rules/temper { ticks_per_second }
+import ../rules/vector { Vector }
 import ./beam
+import ./displays { GroceryDisplay, OpenCheckout, PickingZones, TreatDisplay }
+import ./exhibits { Exhibit }
 import ./family { Family }
 import ./fixtures { Store }
 import ./shapes { coordinates }
@@ -13,8 +17,16 @@ pub view Scene() {
   <div class="world">
     <Store/>
     <svg viewBox="0 0 {floor_plan.width} {floor_plan.height}" role="img" aria-label="The store">
+      <PickingZones groceries={game.still_needed}/>
+      if game.still_needed.is_empty() { <OpenCheckout ticks={game.trip.ticks_spent_on(:pay)}/> }
       <Beam cart={game.drawn_cart}/>
-      <Family cart={game.drawn_cart} basket={game.trip.basket}/>
+      <Memories seat={game.drawn_cart.position}/>
+      <Displays/>
+      <Family
+        cart={game.drawn_cart}
+        basket={game.trip.basket}
+        reaching_to={game.trip.reaching_for()?.at}
+      />
     </svg>
   </div>
 }
@@ -28,4 +40,31 @@ view Beam(cart: Cart) {
     <stop offset="1" stop-color="#ffe14d" stop-opacity="0.3"/>
   </radialGradient>
   <polygon class="beam" fill="url(#beam)" points={outline.map(coordinates).join(" ")}/>
+}
+
+// A thread runs to each place that he remembers.
+view Memories(seat: Vector) {
+  for craving in game.trip.toddler.cravings() key craving.treat {
+    <polyline
+      class="memory"
+      points="{craving.at.x},{craving.at.y} {coordinates(seat)}"
+      stroke-width={3 + craving.strength() / 200}
+    />
+  }
+}
+
+view Displays() {
+  for distraction in Distraction.all {
+    <Exhibit
+      distraction={distraction}
+      novelty={game.trip.toddler.novelty_left(distraction)}
+      seconds={F64(game.trip.ticks) / F64(ticks_per_second)}
+    />
+  }
+  for temptation in game.trip.toddler.temptations key temptation.treat {
+    <TreatDisplay temptation={temptation}/>
+  }
+  for grocery in game.still_needed {
+    <GroceryDisplay grocery={grocery} ticks={game.trip.ticks_spent_on(:pick(grocery))}/>
+  }
 }

@@ -23,3 +23,16 @@ pub fn starburst(spikes: Size, inner: F64, outer: F64) -> Text {
 
   corners.map(coordinates).join(" ")
 }
+
+// A ring that's drawn clockwise from the top, for `part` out of `whole` of the way round.
+pub view Gauge(radius: Int, part: Int, whole: Int) {
+  if part > 0 {
+    <circle
+      class="gauge"
+      r={radius}
+      pathLength={whole}
+      stroke-dasharray="{part} {whole}"
+      transform="rotate(-90)"
+    />
+  }
+}
