@@ -1,6 +1,7 @@
 @import "stet/look";
 @import "./styles/store.css";
 @import "./styles/scene.css";
+@import "./styles/dashboard.css";
 
 @palette { color: #d6246e }
 
@@ -21,7 +22,7 @@ body { margin: 0; background: var(--night); }
 
 .game {
   display: grid;
-  grid-template: minmax(0, 1fr) / minmax(0, 1fr);
+  grid-template: auto minmax(0, 1fr) / minmax(0, 1fr);
   height: 100dvh;
   color: var(--paper);
 }

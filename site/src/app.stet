@@ -1,8 +1,11 @@
 import ./controls
+import ./game
+import ./panels/dashboard { Dashboard }
 import ./scene/scene { Scene }
 
 view Page() {
   <main class="game" on.keydown={controls.press_key(event)} on.keyup={controls.release_key(event)}>
-    <div class="stage"><Scene/></div>
+    <Dashboard/>
+    <div class="stage" class.alarmed={game.trip.temper.is_on_the_brink}><Scene/></div>
   </main>
 }

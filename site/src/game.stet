@@ -1,7 +1,8 @@
 // The trip that's being played, and the loop that moves it on.
 import ./controls
 import ./rules/cart { Cart }
-import ./rules/temper { ticks_per_second }
+import ./rules/expression { expression_on }
+import ./rules/ticks { ticks_per_second }
 import ./rules/trip { Trip }
 
 const tick_ms = 1000.0 / F64(ticks_per_second)
@@ -11,6 +12,8 @@ const longest_frame_ms = 100.0
 
 pub var trip = Trip(0, :rested)
 pub live still_needed = @trip.still_needed()
+pub live face = expression_on(@trip)
+pub live fuss = @trip.temper.percent()
 
 // Frames fall between ticks, so the cart is drawn part of the way from where it last was.
 var previous_cart = @trip.cart

@@ -31,3 +31,10 @@
   from { rotate: -7deg; }
   to { rotate: 7deg; }
 }
+
+.speech rect, .speech path { fill: #fff; }
+.speech text { fill: var(--ink); stroke: none; font-size: 19px; font-weight: 800; text-anchor: middle; }
+
+/* The player's eyes are on the cart, so the edges of the store turn red while a meltdown is close. */
+.stage::after { content: ""; position: absolute; inset: 0; box-shadow: inset 0 0 90px 20px #f01840; opacity: 0; transition: opacity 0.4s; pointer-events: none; }
+.stage.alarmed::after { opacity: 0.7; }

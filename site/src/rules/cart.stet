@@ -1,7 +1,7 @@
 // A cart whose wheels all swivel, so the way that it moves has nothing to do with the way it faces.
 import ./geometry { Area }
 import ./sight { Gaze }
-import ./temper { ticks_per_second }
+import ./ticks { ticks_per_second }
 import ./vector { Vector }
 
 const tick_seconds = 1.0 / F64(ticks_per_second)

@@ -1,8 +1,7 @@
 // How close the toddler is to screaming. His fuss is his boredom, which builds all trip, plus his
 // upset, which comes and goes.
 import ./goods { Treat }
-
-pub const ticks_per_second = 60
+import ./ticks { ticks_per_second }
 
 pub const meltdown_fuss = 100_000
 pub const near_tantrum_fuss = 70_000

@@ -4,7 +4,8 @@ import ./floor_plan { Distraction, shelves, treat_place }
 import ./geometry { Point }
 import ./goods { Treat }
 import ./sight { Gaze }
-import ./temper { Trouble, ticks_per_second }
+import ./temper { Trouble }
+import ./ticks { ticks_per_second }
 
 pub const ticks_to_grab = 36
 pub const ticks_of_novelty = 5 * ticks_per_second

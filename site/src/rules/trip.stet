@@ -7,7 +7,8 @@ import ./floor_plan { grocery_place, shelves }
 import ./geometry { Point }
 import ./goods { Grocery, Item }
 import ./sight { Gaze }
-import ./temper { Mood, Temper, Trouble, ticks_per_second }
+import ./temper { Mood, Temper, Trouble }
+import ./ticks { ticks_per_second }
 import ./toddler { Toddler }
 import ./vector { Vector }
 
@@ -38,6 +39,7 @@ pub type Trip {
   pub readonly has_paid: Bool = false,
   pub readonly crashes: Int = 0,
   pub readonly pirouettes: Int = 0,
+  last_grab_tick: Int? = none,
   // This is how far the cart has turned since it was last steady.
   twirl: F64 = 0.0,
 }
@@ -63,6 +65,10 @@ pub fn Trip.is_dizzy(self) -> Bool { @twirl > dizzy_twirl }
 
 pub fn Trip.still_needed(self) -> List<Grocery> {
   @list.filter(it => not @basket.has(:grocery(it)))
+}
+
+pub fn Trip.has_just_grabbed(self) -> Bool {
+  @last_grab_tick is some(tick) and @ticks - tick < 2 * ticks_per_second
 }
 
 pub fn Trip.ticks_spent_on(self, errand: Errand) -> Int {
@@ -114,6 +120,7 @@ fn Trip.mind_toddler(edit self, gaze: Gaze) {
   if @toddler.reach(gaze.eye) is some(treat) {
     @basket.push(:treat(treat))
     @temper.soothe()
+    @last_grab_tick = @ticks
   }
 }
 

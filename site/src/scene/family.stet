@@ -1,5 +1,6 @@
 // The parent, the toddler and the cart, from above. The cart's nose points along the x axis.
 import ../rules/cart { Cart }
+import ../rules/floor_plan
 import ../rules/geometry { Point }
 import ../rules/goods { Item }
 import ../rules/vector { Vector }
@@ -66,5 +67,16 @@ view Arm(offset: Vector, heading: F64) {
     <path class="skin" d="M0-4H{length}V4H0Z"/>
     <path fill="#ffd23f" d="M0-5H24V5H0Z"/>
     <path class="skin" d="M{length}-4l3-6l3 1l-1 4l7-1l1 3l-4 2l5 1v3h-6l3 3l-2 2l-9-4"/>
+  </g>
+}
+
+pub view Speech(words: Str, seat: Vector) {
+  half_width = F64(words.char_count() * 7 + 16)
+  x = seat.x.clamp(half_width, F64(floor_plan.width) - half_width)
+
+  <g class="speech inked" transform="translate({coordinates(Vector { x, y: seat.y - 68.0 })})">
+    <rect x={-half_width} y="-17" width={2.0 * half_width} height="34" rx="17"/>
+    <path d="M-7 16L0 27L7 16"/>
+    <text y="7">{words}</text>
   </g>
 }

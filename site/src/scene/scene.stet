@@ -4,12 +4,12 @@ import ../game
 import ../rules/cart { Cart }
 import ../rules/floor_plan { Distraction }
 import ../rules/sight { sight_range }
-import ../rules/temper { ticks_per_second }
+import ../rules/ticks { ticks_per_second }
 import ../rules/vector { Vector }
 import ./beam
 import ./displays { GroceryDisplay, OpenCheckout, PickingZones, TreatDisplay }
 import ./exhibits { Exhibit }
-import ./family { Family }
+import ./family { Family, Speech }
 import ./fixtures { Store }
 import ./shapes { coordinates }
 
@@ -27,6 +27,9 @@ pub view Scene() {
         basket={game.trip.basket}
         reaching_to={game.trip.reaching_for()?.at}
       />
+      if game.face.words() is some(words) {
+        <Speech words={words} seat={game.drawn_cart.position}/>
+      }
     </svg>
   </div>
 }

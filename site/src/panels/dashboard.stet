@@ -1,0 +1,60 @@
+// The bar above the store: how he's doing, what he wants, and what's left to buy.
+import ../game
+import ../rules/ticks { clock }
+import ../scene/goods_art { ItemIcon }
+import ./face { Face }
+
+pub view Dashboard() {
+  <header class="dashboard">
+    <div class="toddler">
+      <Face expression={game.face} fuss={game.fuss}/>
+      <FussMeter/>
+      <Cravings/>
+    </div>
+    <ShoppingList/>
+    <div class="corner">
+      <span class="clock" role="timer">{clock(game.trip.ticks)}</span>
+    </div>
+  </header>
+}
+
+view FussMeter() {
+  <div class="fuss" role="meter" aria-label="Fuss" aria-valuenow={game.fuss}>
+    <div
+      style.width="{game.fuss}%"
+      style.background-color="hsl({130 - game.fuss * 13 / 10} 75% 38%)"
+    ></div>
+    <span>"Fuss {game.fuss}%"</span>
+  </div>
+}
+
+view Cravings() {
+  live treats = game.trip.toddler.cravings().map(it => it.treat)
+
+  <div class="cravings" role="status">
+    if @treats.is_empty() { "No cravings" } else { "Wants" }
+    for treat in @treats {
+      <span class="craving">
+        <ItemIcon item={:treat(treat)}/><span class="sr-only">{treat.label}</span>
+      </span>
+    }
+  </div>
+}
+
+view ShoppingList() {
+  <ul class="shopping-list" aria-label="Shopping list">
+    for grocery in game.trip.list {
+      <li>
+        <ItemIcon item={:grocery(grocery)}/>
+        if game.still_needed.has(grocery) {
+          <span>{grocery.label}</span>
+        } else {
+          <del>{grocery.label}</del>
+        }
+      </li>
+    }
+    if game.still_needed.is_empty() and not game.trip.is_over() {
+      <li class="all-done" role="alert">"That's everything. To the checkout!"</li>
+    }
+  </ul>
+}

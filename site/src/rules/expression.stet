@@ -1,0 +1,44 @@
+// What shows on the toddler's face, and what he says.
+import ./floor_plan { Distraction }
+import ./goods { Treat }
+import ./trip { Trip }
+
+pub type Expression =
+  | content
+  | curious
+  | wanting(Treat)
+  | whining
+  | screaming
+  | delighted(Distraction)
+  | dizzy
+  | innocent
+
+pub fn expression_on(trip: Trip) -> Expression {
+  toddler = trip.toddler
+  if trip.temper.meltdown is not none { return :screaming }
+  if trip.reaching_for() is some(craving) { return :wanting(craving.treat) }
+  if trip.is_dizzy() { return :dizzy }
+  if toddler.watching is some(distraction) { return :delighted(distraction) }
+  if toddler.longings(trip.seat()).max_by(it => it.size)?.cause is some(:treat(treat)) {
+    return :wanting(treat)
+  }
+
+  if trip.has_just_grabbed() { return :innocent }
+  if trip.temper.is_on_the_brink { return :whining }
+  is_curious =
+    toddler.temptations.any(it => it.feeling is :curious(_) and toddler.in_view.has(it.treat))
+  if is_curious { :curious } else { :content }
+}
+
+pub fn Expression.words(self) -> Text? {
+  match self {
+    :content => none
+    :curious => "Ooh?"
+    :wanting(treat) => "{treat.cry}!".upper_ascii()
+    :whining => "Go hooome!"
+    :screaming => "WAAAAAH!"
+    :delighted(distraction) => "{distraction.cry}!"
+    :dizzy => "Urp…"
+    :innocent => "La la la…"
+  }
+}
