@@ -2,6 +2,7 @@
 @import "./styles/store.css";
 @import "./styles/scene.css";
 @import "./styles/dashboard.css";
+@import "./styles/posters.css";
 
 @palette { color: #d6246e }
 
@@ -24,6 +25,7 @@ body { margin: 0; background: var(--night); }
   display: grid;
   grid-template: auto minmax(0, 1fr) / minmax(0, 1fr);
   height: 100dvh;
+  background: var(--night);
   color: var(--paper);
 }
 

@@ -1,11 +1,30 @@
+// A game about getting the shopping done with a toddler in the cart.
 import ./controls
 import ./game
 import ./panels/dashboard { Dashboard }
+import ./panels/pause { Pause }
+import ./panels/welcome { Welcome }
 import ./scene/scene { Scene }
 
+fn press_key(event: KeyEvent) {
+  if game.phase != :shopping or event.ctrl or event.meta or event.alt { return }
+  if event.code is "KeyP" | "Escape" and not event.repeat {
+    // Otherwise this same Escape would close the dialog that it opens.
+    event.prevent_default()
+    game.pause()
+  } else {
+    controls.press_key(event)
+  }
+}
+
 view Page() {
-  <main class="game" on.keydown={controls.press_key(event)} on.keyup={controls.release_key(event)}>
+  <main class="game light" on.keydown={press_key(event)} on.keyup={controls.release_key(event)}>
     <Dashboard/>
     <div class="stage" class.alarmed={game.trip.temper.is_on_the_brink}><Scene/></div>
+    match game.phase {
+      :welcome => <Welcome/>
+      :shopping => {}
+      :paused => <Pause/>
+    }
   </main>
 }

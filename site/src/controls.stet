@@ -29,7 +29,7 @@ fn pressure(control: Control) -> F64 {
 }
 
 pub fn press_key(event: KeyEvent) {
-  if control_for(event.code) is none or event.ctrl or event.meta or event.alt { return }
+  if control_for(event.code) is none { return }
   event.prevent_default()
   @held_keys.add(event.code)
 }

@@ -2,6 +2,7 @@
 import ./controls
 import ./rules/cart { Cart }
 import ./rules/expression { expression_on }
+import ./rules/temper { Mood }
 import ./rules/ticks { ticks_per_second }
 import ./rules/trip { Trip }
 
@@ -10,7 +11,12 @@ const tick_ms = 1000.0 / F64(ticks_per_second)
 // After a longer stall than this, the game slows down rather than skipping ahead.
 const longest_frame_ms = 100.0
 
-pub var trip = Trip(0, :rested)
+pub type Phase = welcome | shopping | paused
+
+pub var phase = Phase.welcome
+pub var mood = Mood.rested
+var seed = new_seed()
+pub var trip = Trip(@seed, @mood)
 pub live still_needed = @trip.still_needed()
 pub live face = expression_on(@trip)
 pub live fuss = @trip.temper.percent()
@@ -28,7 +34,43 @@ fn blend(from: Cart, to: Cart, share: F64) -> Cart {
   }
 }
 
+fn new_seed() -> Int { Random.below(1_000_000) }
+
+fn return_to_entrance() {
+  @trip = Trip(@seed, @mood)
+  @previous_cart = @trip.cart
+  @spare_ms = 0.0
+}
+
+pub fn choose_mood(chosen: Mood) {
+  @mood = chosen
+  return_to_entrance()
+}
+
+pub fn new_trip() {
+  @seed = new_seed()
+  return_to_entrance()
+  @phase = :welcome
+}
+
+pub fn start() {
+  return_to_entrance()
+  resume()
+}
+
+pub fn pause() {
+  if @phase == :shopping { @phase = :paused }
+}
+
+// A key that was let go in a dialog or in another window may never have been reported.
+pub fn resume() {
+  controls.release_all()
+  @phase = :shopping
+}
+
 task play {
+  run while @phase == :shopping
+
   var last_frame = await Window.next_frame()
   while not @trip.is_over() {
     now = await Window.next_frame()
@@ -46,10 +88,9 @@ fn advance(ms: F64) {
   }
 }
 
-// A key that's let go in another window is never reported.
-task notice_leaving {
+task pause_on_leaving {
   loop {
-    await Window.wait_for(["blur"])
-    controls.release_all()
+    await Window.wait_for(["blur", "visibilitychange"])
+    pause()
   }
 }

@@ -2,7 +2,12 @@
 import test_tabs { BrowserTab, css, open_tab, wait }
 import ./rules/vector { Vector }
 
-pub fn start_trip() -> BrowserTab { open_tab("/") }
+pub fn start_trip(mood: Str = "Just napped") -> BrowserTab {
+  tab = open_tab("/")
+  tab.click(mood)
+  tab.click("Start shopping")
+  tab
+}
 
 pub fn hold(tab: BrowserTab, key: Str, time: Duration) {
   tab.key_down(key)

@@ -42,6 +42,7 @@
 .shopping-list .all-done { position: absolute; inset: 0; border-radius: 8px; background: #b9efd0; color: #0b5c3a; font-size: 16px; }
 
 .corner { display: flex; justify-content: end; align-items: center; gap: 8px; }
+.corner button { flex: none; border: 0; background: #4a3857; color: var(--paper); }
 .clock { font-size: 26px; font-weight: 800; font-variant-numeric: tabular-nums; }
 
 @media (prefers-reduced-motion: no-preference) {

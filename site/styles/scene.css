@@ -2,6 +2,7 @@
 
 .beam { stroke: #eeb000; stroke-width: 1.5; stroke-opacity: 0.6; stroke-linejoin: round; }
 .wires { stroke: #a9b4c0; stroke-width: 1.2; }
+.wheel { stroke: var(--ink); stroke-width: 5; stroke-linecap: round; }
 .skin { fill: var(--skin); }
 
 .gauge { fill: none; stroke: currentColor; stroke-width: 8; }

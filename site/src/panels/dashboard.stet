@@ -1,4 +1,5 @@
 // The bar above the store: how he's doing, what he wants, and what's left to buy.
+import icons { Icon }
 import ../game
 import ../rules/ticks { clock }
 import ../scene/goods_art { ItemIcon }
@@ -14,6 +15,9 @@ pub view Dashboard() {
     <ShoppingList/>
     <div class="corner">
       <span class="clock" role="timer">{clock(game.trip.ticks)}</span>
+      <button class="icon" aria-label="Pause" on.click={game.pause()}>
+        <Icon name={icons.pause}/>
+      </button>
     </div>
   </header>
 }

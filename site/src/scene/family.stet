@@ -11,19 +11,28 @@ pub view Family(cart: Cart, basket: [Item], reaching_to: Point?) {
   degrees = cart.heading.to_degrees()
 
   <g
-    class="family inked"
+    class="family"
     transform="translate({coordinates(cart.position)}) rotate({degrees.to_fixed(1)})"
   >
-    <rect class="shadows" x="-46" y="-23" width="94" height="46" rx="20" stroke="none"/>
     <Wheels degrees={(cart.velocity.angle().to_degrees() - degrees).round()}/>
+    <FamilyArt>
+      <Basket items={basket}/>
+      if reaching_to is some(target) {
+        <Arm offset={Vector.at(target) - cart.position} heading={cart.heading}/>
+      }
+    </FamilyArt>
+  </g>
+}
+
+// `children` is drawn over the cart and under the toddler.
+pub view FamilyArt(children: view()) {
+  <g class="inked">
+    <rect class="shadows" x="-46" y="-23" width="94" height="46" rx="20" stroke="none"/>
     <path fill="#eef3f7" d="M-13-20L41-16Q45-16 45-12V12Q45 16 41 16L-13 20Z"/>
     <path class="wires" d="M18-17V17M27-16V16M36-15V15M10-9H44M10 0H44M10 9H44"/>
-    <Basket items={basket}/>
     <rect fill="#e8433f" x="-20" y="-21" width="6" height="42" rx="3"/>
     <Parent/>
-    if reaching_to is some(target) {
-      <Arm offset={Vector.at(target) - cart.position} heading={cart.heading}/>
-    }
+    children()
     <Child/>
   </g>
 }
@@ -31,7 +40,7 @@ pub view Family(cart: Cart, basket: [Item], reaching_to: Point?) {
 // Each wheel swivels to follow the way that the cart is really going.
 view Wheels(degrees: F64) {
   for i, (x, y) in [(-7, -22), (-7, 22), (39, -19), (39, 19)] key i {
-    <path stroke-width="5" d="M-4 0H4" transform="translate({x} {y}) rotate({degrees})"/>
+    <path class="wheel" d="M-4 0H4" transform="translate({x} {y}) rotate({degrees})"/>
   }
 }
 

@@ -1,0 +1,19 @@
+import widgets/dialog
+import ../game
+import ./welcome { ControlsHelp }
+
+pub view Pause() {
+  <dialog.AlertDialog
+    class="poster"
+    aria-label="Paused"
+    on.close={game.resume()}
+    on.keydown={if event.code == "KeyP" and not event.repeat { game.resume() }}
+  >
+    <h2>"Deep breaths"</h2>
+    <ControlsHelp/>
+    <div class="choices">
+      <button class="primary" autofocus on.click={game.resume()}>"Keep shopping"</button>
+      <button on.click={game.new_trip()}>"Abandon the cart"</button>
+    </div>
+  </dialog.AlertDialog>
+}

@@ -1,0 +1,89 @@
+// The first screen, which explains the game.
+import widgets/dialog
+import ../game
+import ../rules/expression { Expression }
+import ../rules/temper { Mood }
+import ../scene/displays { burst }
+import ../scene/exhibits { Lobster }
+import ../scene/family { FamilyArt }
+import ../scene/goods_art { ItemArt }
+import ./face { Face }
+
+pub view Welcome() {
+  <dialog.AlertDialog
+    class="poster welcome"
+    aria-label="Past the Candy Aisle"
+    on.close={game.start()}
+  >
+    <div class="title">
+      <Face expression={mood_face(game.mood)} fuss={35 * Int(game.mood)}/>
+      <h1><small>"Past the "</small>"Candy Aisle"</h1>
+    </div>
+    <p class="pitch">
+      "Nine things to buy. Four wheels that swivel. One toddler, facing backward."
+    </p>
+    <Lessons/>
+    <ControlsHelp/>
+    <div class="moods" role="group" aria-label="His mood">
+      for mood in Mood.all {
+        <button aria-pressed={mood == game.mood} on.click={game.choose_mood(mood)}>
+          {mood.label}
+        </button>
+      }
+    </div>
+    <button class="primary big" autofocus on.click={game.start()}>"Start shopping"</button>
+  </dialog.AlertDialog>
+}
+
+table mood_face(mood: Mood) -> Expression {
+  :rested    => :content
+  :hungry    => :curious
+  :overtired => :whining
+}
+
+view Lessons() {
+  <ul class="lessons">
+    <li>
+      <svg viewBox="-75 -40 150 80" aria-hidden="true">
+        <circle class="zone" r="38"/>
+        <circle class="plate" r="24"/>
+        <ItemArt item={:grocery(:milk)}/>
+      </svg>
+      <p>
+        <b>"Get the groceries. "</b>"Hold steady in each green circle, then pay at the checkout."
+      </p>
+    </li>
+    <li>
+      <svg viewBox="-75 -40 150 80" aria-hidden="true">
+        <path class="beam" fill="#ffe680" d="M-34 0L4-38H74V38H4Z"/>
+        <g transform="translate(-34 0) scale(-0.85 0.85)"><FamilyArt/></g>
+        <g class="treat" transform="translate(42 0) scale(0.85)">
+          <polygon points={burst}/>
+          <ItemArt item={:treat(:lollipop)}/>
+        </g>
+      </svg>
+      <p>
+        <b>"Turn him from treats. "</b>
+        "A long look becomes a craving. Then he fusses, or grabs."
+      </p>
+    </li>
+    <li>
+      <svg class="inked" viewBox="-75 -40 150 80" aria-hidden="true">
+        <rect x="-48" y="-31" width="96" height="62" rx="8" fill="#6fd3f2"/>
+        <g transform="rotate(-12) scale(1.5)"><Lobster/></g>
+      </svg>
+      <p>
+        <b>"Buy time. "</b>"Anything with a blue bar calms him. At 100% fuss, the trip is over."
+      </p>
+    </li>
+  </ul>
+}
+
+pub view ControlsHelp() {
+  <p class="keys">
+    <span><b>"Slide"</b><kbd>"←"</kbd><kbd>"↑"</kbd><kbd>"↓"</kbd><kbd>"→"</kbd></span>
+    <span><b>"Spin"</b><kbd>"Q"</kbd><kbd>"E"</kbd></span>
+    <span><b>"Pause"</b><kbd>"P"</kbd></span>
+    <small>"W A S D slide too, and J and L spin."</small>
+  </p>
+}
