@@ -15,8 +15,8 @@ const calming_when_distracted = 330
 const fun_of_distraction = 70
 
 pub table Mood | label: Str        | seconds_of_patience: Int | touchiness: Int {
-  rested       | "Just napped"     | 240                      | 2
-  hungry       | "Before lunch"    | 140                      | 3
+  rested       | "Just napped"     | 240                      | 1
+  hungry       | "Before lunch"    | 140                      | 2
   overtired    | "Skipped his nap" | 75                       | 4
 }
 

@@ -16,14 +16,14 @@ test "boredom alone ends in a near tantrum and then a meltdown" {
 
 test "a near tantrum is blamed on the worst trouble, and counts once until he has recovered" {
   var temper = Temper(:rested)
-  upset_by(edit temper, :treat(:donut), 35_000, 7)
+  upset_by(edit temper, :treat(:donut), 70_000, 7)
   pass(edit temper, 60)
   expect temper.percent() == 66
-  upset_by(edit temper, :crash, 3000, 8)
+  upset_by(edit temper, :crash, 6000, 8)
   expect temper.near_tantrums == [Outburst { cause: :treat(:donut), tick: 7 }]
 
   pass(edit temper, 400)
-  upset_by(edit temper, :crash, 15_000, 9)
+  upset_by(edit temper, :crash, 30_000, 9)
   expect temper.near_tantrums.map(it => it.cause) == [:treat(:donut), :crash]
 }
 

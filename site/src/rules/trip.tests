@@ -72,5 +72,5 @@ test "a crash upsets him, and a nudge doesn't" {
   expect trip.crashes == 0 and trip.temper.upset == 0
   park(edit trip, 170.0, 780.0, facing_west)
   run(edit trip, 60, steering: Steering { push: Vector { x: -1.0 } })
-  expect trip.crashes == 1 and trip.temper.percent() > 10
+  expect trip.crashes == 1 and trip.temper.percent() == 9
 }

@@ -1,0 +1,85 @@
+// A shopper for tests, who plays whole trips with the same steering that a person has.
+import math { tau }
+import ./cart { Cart, Steering }
+import ./floor_plan { grocery_place, shelves }
+import ./goods { Grocery }
+import ./trip { Trip }
+import ./vector { Vector }
+
+// These are the middles of the aisles, and of the corridors that join them.
+const aisles = [130.0, 370.0, 584.0, 804.0, 1024.0, 1244.0, 1464.0]
+const back_corridor = 172.0
+const front_corridor = 690.0
+
+pub data Stop { at: Vector, picks: Grocery? = none }
+
+// This goes from west to east, and ends at the till.
+pub fn route(list: [Grocery]) -> List<Stop> {
+  var stops: List<Stop> = [Stop { at: Vector { x: 130.0, y: front_corridor } }]
+  for grocery in list.sorted_by(it => (grocery_place(it).x, -grocery_place(it).y)) {
+    shelf = Vector.at(grocery_place(grocery))
+    middle = if shelf.y < 100.0 {
+      Vector { ..shelf, y: back_corridor }
+    } else {
+      Vector { ..shelf, x: aisle_at(shelf) }
+    }
+
+    go_round(edit stops, middle)
+    stops.push(Stop { at: shelf + (middle - shelf).at_most(58.0), picks: grocery })
+  }
+
+  till = Vector { x: 1450.0, y: 770.0 }
+  go_round(edit stops, till)
+  stops + [Stop { at: till }]
+}
+
+fn aisle_at(place: Vector) -> F64 {
+  aisles.min_by(x => (x - place.x).abs().to_int_clamped()) else panic("there are no aisles")
+}
+
+fn go_round(edit stops: List<Stop>, to: Vector) {
+  from = stops[stops.size - 1].at
+  if aisle_at(from) == aisle_at(to) and min(from.y, to.y) > back_corridor { return }
+  is_by_the_back =
+    min(from.y, to.y) <= back_corridor or from.y + to.y < back_corridor + front_corridor
+  y = if is_by_the_back { back_corridor } else { front_corridor }
+  for end in [from, to] {
+    stops.push(Stop {
+      at: Vector { x: if end.y > back_corridor { aisle_at(end) } else { end.x }, y },
+    })
+  }
+}
+
+// A shopper who isn't careful never turns the cart.
+pub fn shop(edit trip: Trip, is_careful: Bool) {
+  stops = route(trip.list)
+  for i, stop in stops {
+    while not trip.is_over() and (i == stops.size - 1 or not has_finished(trip, stop)) {
+      cart = trip.cart
+      push = (stop.at - cart.position - cart.velocity * 0.25) / 20.0
+      twist = if is_careful { (safest_turn(trip) - cart.spin * 0.1) * 4.0 } else { 0.0 }
+      for _ in 0..4 { trip.tick(Steering { push, twist }) }
+    }
+  }
+}
+
+fn has_finished(trip: Trip, stop: Stop) -> Bool {
+  if stop.picks is some(grocery) { return trip.basket.has(:grocery(grocery)) }
+  (trip.cart.position - stop.at).length() < 30.0
+}
+
+fn safest_turn(trip: Trip) -> F64 {
+  best = List
+    .filled_by(17, i => i - 8)
+    .min_by(step => step.abs() * 12 + risk(trip, F64(step) * tau / 16.0))
+  F64(best else 0) * tau / 16.0
+}
+
+fn risk(trip: Trip, turn: F64) -> Int {
+  soon = trip.cart.position + trip.cart.velocity * 0.15
+  gaze = Cart { position: soon, heading: trip.cart.heading + turn }.gaze()
+  trip.toddler.temptations.sum(it => {
+    if not gaze.sees(it.at, shelves) { return 0 }
+    if it.feeling is :curious(interest) { 20 + interest } else { it.strength() }
+  })
+}

@@ -1,0 +1,43 @@
+import ./autopilot { shop }
+import ./cart { Steering }
+import ./temper { Mood }
+import ./vector { Vector }
+
+fn played(seed: Int, mood: Mood, is_careful: Bool) -> Trip {
+  var trip = Trip(seed, mood)
+  shop(edit trip, is_careful)
+  trip
+}
+
+test "a careful shopper can finish any list in any mood" (seed: Int, mood: Mood) {
+  expect played(seed, mood, true).has_paid
+}
+
+test "all five stars can be won in the worst mood" {
+  expect stars_for(played(0, :overtired, true)) == Star.all
+}
+
+test "a shopper who never turns the cart ends in a meltdown, which earns no stars" {
+  trip = played(each(0..5), :overtired, false)
+  expect trip.temper.meltdown is not none and stars_for(trip) == []
+}
+
+fn trip_after(start: Steering, start_ticks: Int, idle_ticks: Int) -> Trip {
+  var trip = Trip(0, :rested)
+  for _ in 0..start_ticks { trip.tick(start) }
+  for _ in 0..idle_ticks { trip.tick(Steering {}) }
+  shop(edit trip, true)
+  trip
+}
+
+test "dawdling costs a star, and a second if he nearly has a tantrum" {
+  expect stars_for(trip_after(Steering {}, 0, 1800)) == [:finished, :calm, :thrifty, :unseen]
+  expect stars_for(trip_after(Steering {}, 0, 10_000)) == [:finished, :thrifty, :unseen]
+}
+
+test "a craving costs a star, and a second if he grabs it" {
+  past_the_balloon = Steering { push: Vector { x: 1.0, y: -0.5 } }
+  up_to_the_balloon = Steering { push: Vector { x: 1.0, y: -0.15 } }
+  expect stars_for(trip_after(past_the_balloon, 60, 150)) == [:finished, :calm, :thrifty, :quick]
+  expect stars_for(trip_after(up_to_the_balloon, 56, 200)) == [:finished, :calm, :quick]
+}
