@@ -3,6 +3,7 @@
 @import "./styles/scene.css";
 @import "./styles/dashboard.css";
 @import "./styles/posters.css";
+@import "./styles/ending.css";
 
 @palette { color: #d6246e }
 

@@ -2,6 +2,7 @@
 import ./controls
 import ./game
 import ./panels/dashboard { Dashboard }
+import ./panels/ending { Ending }
 import ./panels/pause { Pause }
 import ./panels/welcome { Welcome }
 import ./scene/scene { Scene }
@@ -23,8 +24,9 @@ view Page() {
     <div class="stage" class.alarmed={game.trip.temper.is_on_the_brink}><Scene/></div>
     match game.phase {
       :welcome => <Welcome/>
-      :shopping => {}
+      :shopping | :leaving => {}
       :paused => <Pause/>
+      :finished => <Ending/>
     }
   </main>
 }

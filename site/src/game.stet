@@ -11,7 +11,7 @@ const tick_ms = 1000.0 / F64(ticks_per_second)
 // After a longer stall than this, the game slows down rather than skipping ahead.
 const longest_frame_ms = 100.0
 
-pub type Phase = welcome | shopping | paused
+pub type Phase = welcome | shopping | paused | leaving | finished
 
 pub var phase = Phase.welcome
 pub var mood = Mood.rested
@@ -77,6 +77,16 @@ task play {
     advance(min(now - last_frame, longest_frame_ms))
     last_frame = now
   }
+
+  @phase = :leaving
+}
+
+// The player gets a moment to see how it ended before the receipt covers the store.
+task print_receipt {
+  run while @phase == :leaving
+
+  await sleep(if @trip.has_paid { 500ms } else { 1800ms })
+  @phase = :finished
 }
 
 fn advance(ms: F64) {

@@ -1,9 +1,12 @@
 // Helpers that play the game as a person does: by the keys, and by what's drawn.
 import test_tabs { BrowserTab, css, open_tab, wait }
+import ./rules/autopilot { route }
+import ./rules/goods { Grocery }
 import ./rules/vector { Vector }
 
-pub fn start_trip(mood: Str = "Just napped") -> BrowserTab {
+pub fn start_trip(mood: Str = "Just napped", frames_per_second: Int = 60) -> BrowserTab {
   tab = open_tab("/")
+  tab.set_frame_rate(frames_per_second)
   tab.click(mood)
   tab.click("Start shopping")
   tab
@@ -66,3 +69,18 @@ pub const facing_south = -90.0
 pub const facing_west = 0.0
 pub const facing_north = 90.0
 pub const facing_east = -180.0
+
+// Fetches everything on the list and pays, with the toddler facing east all the way.
+pub fn do_the_shopping(tab: BrowserTab) {
+  names = tab.texts(css(".shopping-list li"))
+  for stop in route(Grocery.all.filter(it => names.has(it.label))) {
+    if stop.picks is some(grocery) {
+      steer_until(tab, stop.at, facing_east, () => tab.texts(css("del")).has(grocery.label))
+    } else {
+      drive_to(tab, stop.at.x, stop.at.y, facing_east)
+    }
+  }
+
+  expect tab.is_visible("That's everything. To the checkout!") and tab.is_visible("Pay here")
+  wait(3s)
+}

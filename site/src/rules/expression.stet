@@ -16,6 +16,10 @@ pub type Expression =
 pub fn expression_on(trip: Trip) -> Expression {
   toddler = trip.toddler
   if trip.temper.meltdown is not none { return :screaming }
+  if trip.has_paid {
+    return if trip.basket.any(it => it is :treat(_)) { :innocent } else { :content }
+  }
+
   if trip.reaching_for() is some(craving) { return :wanting(craving.treat) }
   if trip.is_dizzy() { return :dizzy }
   if toddler.watching is some(distraction) { return :delighted(distraction) }

@@ -1,0 +1,49 @@
+// The end of a trip: the verdict, the stars and the receipt.
+import icons { Icon }
+import widgets/dialog
+import ../game
+import ../rules/stars { Star, stars_for }
+import ../scene/goods_art { ItemIcon }
+import ./face { Face }
+import ./printout { Printout }
+
+table verdict(stars: Int) -> Str {
+  0     => "Meltdown!"
+  1..=2 => "You got out alive"
+  3     => "A decent outing"
+  4     => "Smooth operator"
+  else  => "He never knew"
+}
+
+pub view Ending() {
+  live earned = stars_for(game.trip)
+
+  <dialog.AlertDialog class="ending" aria-label="The end of the trip" on.close={game.new_trip()}>
+    <div class="poster" tabindex="-1" autofocus>
+      <Face expression={game.face} fuss={game.fuss}/>
+      <h2>{verdict(@earned.size)}</h2>
+      if not game.trip.has_paid {
+        <p>"You pay for what you have, and flee. Only a finished trip earns stars."</p>
+      }
+      <ul class="stars">
+        for star in Star.all {
+          <li class.earned={@earned.has(star)}>
+            <Icon name={icons.star}/>
+            if not @earned.has(star) { <span class="sr-only">"Missed: "</span> }
+            {star.label}
+          </li>
+        }
+      </ul>
+      <div class="haul">
+        for i, item in game.trip.basket key i {
+          <span class.smuggled={item is :treat(_)}><ItemIcon item={item}/></span>
+        }
+      </div>
+      <div class="choices">
+        <button class="primary" on.click={game.start()}>"Same list again"</button>
+        <button on.click={game.new_trip()}>"New trip"</button>
+      </div>
+    </div>
+    <Printout trip={game.trip}/>
+  </dialog.AlertDialog>
+}
