@@ -83,13 +83,13 @@ pub table treat_place(treat: Treat) -> Point {
   :balloon    => at(410, 824)
   :cupcake    => at(420, 66)
   :donut      => at(474, 228)
-  :cereal     => at(514, 450)
+  :cereal     => at(654, 330)
   :cookie     => at(734, 430)
   :lollipop   => at(954, 300)
   :gummy_bear => at(1094, 325)
   :chocolate  => at(954, 440)
   :toffee     => at(1094, 545)
-  :dinosaur   => at(1314, 385)
+  :dinosaur   => at(1174, 500)
   :duck       => at(1354, 228)
   :ice_cream  => at(1534, 430)
   :soda       => at(780, 834)

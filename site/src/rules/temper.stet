@@ -10,6 +10,7 @@ pub const near_tantrum_fuss = 70_000
 const recovered_fuss = 50_000
 
 // These are amounts for each tick.
+const brooding = 2
 const calming = 70
 const calming_when_distracted = 330
 const fun_of_distraction = 70
@@ -40,6 +41,11 @@ pub fn Temper.fuss(self) -> Int { min(@boredom + @upset, meltdown_fuss) }
 pub fn Temper.percent(self) -> Int { @fuss() * 100 / meltdown_fuss }
 
 pub fn Temper.soothe(edit self) { @upset = 0 }
+
+// However far away they are, the things that he remembers wear his patience down.
+pub fn Temper.brood(edit self, cravings: Size) {
+  @boredom += cravings * brooding * @mood.touchiness
+}
 
 pub fn Temper.endure(edit self, troubles: [Trouble], is_distracted: Bool, tick: Int) {
   // A distraction buys time.

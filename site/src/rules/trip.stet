@@ -93,6 +93,7 @@ pub fn Trip.tick(edit self, steering: Steering) {
   @ticks += 1
   jolts = @drive(steering)
   @mind_toddler(@cart.gaze())
+  if @toddler.watching is none { @temper.brood(@toddler.cravings().size) }
   @temper.endure(jolts + @toddler.longings(@seat()), @toddler.watching is not none, @ticks)
   if not @is_over() { @run_errand() }
 }

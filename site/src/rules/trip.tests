@@ -74,3 +74,15 @@ test "a crash upsets him, and a nudge doesn't" {
   run(edit trip, 60, steering: Steering { push: Vector { x: -1.0 } })
   expect trip.crashes == 1 and trip.temper.percent() == 9
 }
+
+test "a craving that he has left far behind still wears his patience down" {
+  var trip = trip_for_milk()
+  run(edit trip, 100)
+  expect trip.temper.boredom == 1200
+  park(edit trip, 825.0, 430.0, facing_west)
+  run(edit trip, 42)
+  park(edit trip, 170.0, 780.0, facing_west)
+  before = trip.temper.boredom
+  run(edit trip, 100)
+  expect trip.temper.boredom == before + 1600
+}
