@@ -4,6 +4,7 @@
 @import "./styles/dashboard.css";
 @import "./styles/posters.css";
 @import "./styles/ending.css";
+@import "./styles/stage.css";
 
 @palette { color: #d6246e }
 

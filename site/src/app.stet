@@ -5,7 +5,7 @@ import ./panels/dashboard { Dashboard }
 import ./panels/ending { Ending }
 import ./panels/pause { Pause }
 import ./panels/welcome { Welcome }
-import ./scene/scene { Scene }
+import ./stage { Stage }
 
 fn press_key(event: KeyEvent) {
   if game.phase != :shopping or event.ctrl or event.meta or event.alt { return }
@@ -21,7 +21,7 @@ fn press_key(event: KeyEvent) {
 view Page() {
   <main class="game light" on.keydown={press_key(event)} on.keyup={controls.release_key(event)}>
     <Dashboard/>
-    <div class="stage" class.alarmed={game.trip.temper.is_on_the_brink}><Scene/></div>
+    <Stage/>
     match game.phase {
       :welcome => <Welcome/>
       :shopping | :leaving => {}

@@ -48,3 +48,15 @@
 @media (prefers-reduced-motion: no-preference) {
   .face.screaming { animation: wiggle 0.12s 24 alternate; }
 }
+
+@media (max-width: 1040px) and (orientation: portrait) {
+  .dashboard { grid-template-columns: minmax(0, 1fr) auto; gap: 6px 10px; padding-inline: 10px; }
+  .shopping-list { grid-area: 2 / 1 / 3 / 3; justify-content: space-evenly; }
+}
+
+@media (max-width: 1040px) and (orientation: landscape), (max-width: 620px) {
+  .toddler .face { width: 54px; }
+  .shopping-list { grid-template-columns: repeat(9, minmax(0, 34px)); padding: 3px 6px; font-size: 0; }
+  .shopping-list .item-icon { width: 100%; }
+  .clock { font-size: 18px; }
+}

@@ -19,6 +19,7 @@ dialog::backdrop { background: #2a1d3399; backdrop-filter: none; }
   text-align: center;
 }
 
+.poster > * { margin: 0; }
 .poster :is(h1, h2, p, ul, li) { margin: 0; padding: 0; }
 .poster h2 { font-size: 30px; font-weight: 900; line-height: 1.15; }
 .poster button { height: auto; padding: 10px 18px; font-size: 15px; font-weight: 700; }
@@ -54,4 +55,11 @@ dialog::backdrop { background: #2a1d3399; backdrop-filter: none; }
   .lessons li { grid-template-columns: 96px 1fr; place-items: center start; gap: 12px; text-align: left; }
   .lessons svg { width: 96px; }
   .moods button { font-size: 13px; }
+}
+
+@media (max-height: 680px) {
+  .poster { gap: 9px; padding-block: 24px 14px; }
+  .title .face { width: 64px; }
+  .title h1 { font-size: 36px; }
+  .lessons svg { width: 96px; }
 }

@@ -1,7 +1,5 @@
 /* The floor and its fixtures. */
 
-.stage { position: relative; overflow: hidden; container-type: size; }
-.world { position: absolute; width: min(100cqw, 100cqh * 16 / 9); aspect-ratio: 16 / 9; }
 .world > svg { position: absolute; inset: 0; width: 100%; height: 100%; border-radius: 10px; }
 
 /* With a layer of its own, the store isn't painted again when the cart moves. */

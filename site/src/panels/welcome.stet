@@ -84,6 +84,7 @@ pub view ControlsHelp() {
     <span><b>"Slide"</b><kbd>"←"</kbd><kbd>"↑"</kbd><kbd>"↓"</kbd><kbd>"→"</kbd></span>
     <span><b>"Spin"</b><kbd>"Q"</kbd><kbd>"E"</kbd></span>
     <span><b>"Pause"</b><kbd>"P"</kbd></span>
-    <small>"W A S D slide too, and J and L spin."</small>
+    <small>"W A S D or dragging the mouse slides too, and J and L spin."</small>
   </p>
+  <p class="keys touch-help">"Drag anywhere to slide. Hold a yellow button to spin."</p>
 }

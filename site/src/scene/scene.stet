@@ -14,7 +14,11 @@ import ./fixtures { Store }
 import ./shapes { coordinates }
 
 pub view Scene() {
-  <div class="world">
+  <div
+    class="world"
+    style.--across={game.drawn_cart.position.x / F64(floor_plan.width)}
+    style.--down={game.drawn_cart.position.y / F64(floor_plan.height)}
+  >
     <Store/>
     <svg viewBox="0 0 {floor_plan.width} {floor_plan.height}" role="img" aria-label="The store">
       <PickingZones groceries={game.still_needed}/>

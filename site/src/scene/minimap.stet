@@ -1,0 +1,22 @@
+// A plan of the whole store, for screens that can show only part of it. It keeps to the corner
+// that the cart is further from.
+import ../game
+import ../rules/floor_plan { checkout, fixtures, grocery_place }
+import ./shapes { Rectangle }
+
+pub view Minimap() {
+  <svg
+    class="minimap"
+    class.on-left={game.trip.seat().x > floor_plan.width / 2}
+    viewBox="0 0 {floor_plan.width} {floor_plan.height}"
+    role="img"
+    aria-label="Map"
+  >
+    for i, fixture in fixtures key i { <Rectangle area={fixture.area} fill="#b3a5bb"/> }
+    if game.still_needed.is_empty() { <Rectangle class="goal" area={checkout}/> }
+    for grocery in game.still_needed {
+      <circle class="goal" cx={grocery_place(grocery).x} cy={grocery_place(grocery).y} r="42"/>
+    }
+    <circle class="you" cx={game.trip.seat().x} cy={game.trip.seat().y} r="50"/>
+  </svg>
+}

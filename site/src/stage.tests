@@ -1,0 +1,56 @@
+import test_tabs { BrowserTab, css, open_blank_tab, wait }
+import ./player { cart_degrees, cart_place, numbers }
+
+with test_tabs
+
+fn start_on_phone() -> BrowserTab {
+  tab = open_blank_tab()
+  tab.add_touch_screen()
+  tab.resize(390, 780)
+  tab.visit("/")
+  tab.set_frame_rate(10)
+  tab.tap("Start shopping")
+  tab
+}
+
+fn drag(tab: BrowserTab, dx: F64, dy: F64) {
+  tab.finger_down(css(".touchpad"), 100.0, 300.0)
+  tab.finger_move(css(".touchpad"), 100.0 + dx, 300.0 + dy)
+}
+
+test "one thumb slides while the other spins, and each lets go by itself" {
+  tab = start_on_phone()
+  drag(tab, 20.0, -8.0)
+  tab.finger_down("Spin right", 30.0, 30.0, finger: 2)
+  wait(500ms)
+  tab.finger_up(finger: 2)
+  wait(1s)
+  (place, degrees) = (cart_place(tab), cart_degrees(tab))
+  expect degrees > -30.0
+
+  wait(500ms)
+  expect cart_place(tab).x > place.x + 40.0 and cart_degrees(tab).is_near(degrees, 1.0)
+  expect tab.count(css(".joystick")) == 1
+  tab.finger_up()
+  expect tab.count(css(".joystick")) == 0
+}
+
+test "a drag that's interrupted by a pause doesn't keep pushing" {
+  tab = start_on_phone()
+  drag(tab, 60.0, 0.0)
+  tab.press("p")
+  tab.press("p")
+  wait(2s)
+  expect cart_place(tab).x < 200.0
+}
+
+test "on a phone, the view and the map follow the cart" {
+  tab = start_on_phone()
+  drag(tab, 60.0, -8.0)
+  wait(2500ms)
+  cart = tab.bounding_box(css(".family"))
+  expect cart_place(tab).x > 600.0 and (cart.x + cart.width / 2.0).is_near(195.0, 10.0)
+  expect tab.bounding_box(css(".minimap")).width > 100.0 and tab.count(css(".minimap .goal")) == 9
+  expect numbers(tab, ".you", "cx")[0].is_near(cart_place(tab).x, 6.0)
+  expect not tab.overflows_horizontally(css("html"))
+}

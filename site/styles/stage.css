@@ -1,0 +1,49 @@
+/* The window onto the store, and the controls for fingers. */
+
+.stage { position: relative; overflow: clip; container-type: size; user-select: none; -webkit-user-select: none; }
+.touchpad, .joystick { position: absolute; inset: 0; width: 100%; height: 100%; touch-action: none; }
+
+/* These change on every frame. If they were inherited, everything in the store would be restyled. */
+@property --across { syntax: "<number>"; inherits: false; initial-value: 0; }
+@property --down { syntax: "<number>"; inherits: false; initial-value: 0; }
+
+/* The store is centered if it fits. If it doesn't, it slides to keep the cart in the middle. */
+.world {
+  --width: max(min(100cqw, 100cqh * 16 / 9), 940px);
+  --height: calc(var(--width) * 9 / 16);
+  --spare-x: calc(100cqw - var(--width));
+  --spare-y: calc(100cqh - var(--height));
+
+  position: absolute;
+  width: var(--width);
+  height: var(--height);
+  translate:
+    clamp(min(var(--spare-x), var(--spare-x) / 2), 50cqw - var(--across) * var(--width), 0px)
+    clamp(min(var(--spare-y), var(--spare-y) / 2), 50cqh - var(--down) * var(--height), 0px);
+}
+
+.joystick { fill: #fff5; stroke: #33243a88; stroke-width: 2; pointer-events: none; }
+
+.minimap { display: none; position: absolute; top: 6px; right: 10px; width: 140px; border: 2px solid var(--ink); border-radius: 8px; background: #fffaf0e0; pointer-events: none; }
+.minimap.on-left { left: 10px; }
+.minimap .goal { fill: var(--leaf); }
+.minimap .you { fill: var(--sun); stroke: var(--ink); stroke-width: 20; }
+
+@container (width < 900px) or (height < 480px) {
+  .minimap { display: block; }
+}
+
+.spinners { display: none; position: absolute; right: 14px; bottom: 12px; gap: 12px; }
+.spinners button { width: 72px; height: 72px; border: 3px solid var(--ink); border-radius: 50%; background: #ffd23fb0; color: var(--ink); touch-action: none; }
+.spinners button:active { background: var(--sun); }
+.spinners svg { width: 32px; height: 32px; }
+.poster .touch-help { display: none; }
+
+@media (any-pointer: coarse) {
+  .spinners { display: flex; }
+}
+
+@media (pointer: coarse) {
+  .poster .keys { display: none; }
+  .poster .touch-help { display: block; }
+}
