@@ -53,3 +53,12 @@ test "he tires sooner if he skipped his nap" {
   wait(10s)
   expect tab.texts(css(".fuss")) == ["Fuss 13%"]
 }
+
+test "a damaged record is ignored" {
+  tab = open_tab("/")
+  tab.store(:local, "candy-aisle-records", `{"bests":[{"mood":"hungry","stars":2,"ticks":3900}]}`)
+  expect tab.texts(css(".best")) == ["★★ 1:05"]
+  tab.store(:local, "candy-aisle-records", `{"bests":[{"mood":"hungry","stars":-2,"ticks":3900}]}`)
+  tab.reload()
+  expect tab.count(css(".best")) == 0 and tab.is_visible("Start shopping")
+}

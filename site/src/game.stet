@@ -1,7 +1,10 @@
 // The trip that's being played, and the loop that moves it on.
+import storage
 import ./controls
 import ./rules/cart { Cart }
 import ./rules/expression { expression_on }
+import ./rules/records { Record, Records, StarCount }
+import ./rules/stars { stars_for }
 import ./rules/temper { Mood }
 import ./rules/ticks { ticks_per_second }
 import ./rules/trip { Trip }
@@ -20,6 +23,10 @@ pub var trip = Trip(@seed, @mood)
 pub live still_needed = @trip.still_needed()
 pub live face = expression_on(@trip)
 pub live fuss = @trip.temper.percent()
+
+live saved_records = storage.slot("candy-aisle-records", Records {})
+pub live bests = @saved_records.value
+pub var is_new_best = false
 
 // Frames fall between ticks, so the cart is drawn part of the way from where it last was.
 var previous_cart = @trip.cart
@@ -78,7 +85,14 @@ task play {
     last_frame = now
   }
 
+  @is_new_best = save_if_best()
   @phase = :leaving
+}
+
+fn save_if_best() -> Bool {
+  count = StarCount.of(stars_for(@trip).size) else return false
+  record = Record { mood: @mood, stars: count, ticks: @trip.ticks }
+  @saved_records.change(it => it.offer(record))
 }
 
 // The player gets a moment to see how it ended before the receipt covers the store.

@@ -21,6 +21,8 @@
 .ending .poster { width: min(420px, 100%); max-height: none; margin: 0; outline: none; }
 .ending .face { width: 116px; }
 
+.new-best { color: #0b7347; font-weight: 800; }
+
 .stars { display: grid; gap: 6px; color: #766a7d; font-size: 16px; }
 .stars li { display: flex; align-items: center; gap: 10px; }
 .stars svg { width: 26px; height: 26px; }

@@ -22,6 +22,7 @@ pub view Ending() {
     <div class="poster" tabindex="-1" autofocus>
       <Face expression={game.face} fuss={game.fuss}/>
       <h2>{verdict(@earned.size)}</h2>
+      if game.is_new_best { <p class="new-best">"Your best yet in this mood!"</p> }
       if not game.trip.has_paid {
         <p>"You pay for what you have, and flee. Only a finished trip earns stars."</p>
       }

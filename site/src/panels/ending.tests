@@ -8,7 +8,7 @@ with test_tabs
 
 fn printed(tab: BrowserTab, part: Str) -> List<Text> { tab.texts(css("[aria-label='{part}'] li")) }
 
-test "a whole trip ends in a receipt for what's in the cart" {
+test "a whole trip ends in a receipt for what's in the cart, and a saved record" {
   set_time_limit(120s)
   tab = start_trip(frames_per_second: 20)
   do_the_shopping(tab)
@@ -26,6 +26,12 @@ test "a whole trip ends in a receipt for what's in the cart" {
 
   expect tab.is_visible("Smooth operator") and tab.count(css(".earned")) == 4
   expect tab.texts(css(".stars li")).last() == "Missed: He never craved a thing"
+
+  expect tab.is_visible("Your best yet in this mood!")
+  time = tab.texts(css(".clock"))[0]
+  tab.reload()
+  expect tab.texts(css(".moods button"))
+    == ["Just napped ★★★★ {time}", "Before lunch", "Skipped his nap"]
 }
 
 test "a meltdown prints a receipt too, and the same list can be tried again" {
@@ -45,6 +51,7 @@ test "a meltdown prints a receipt too, and the same list can be tried again" {
   expect printed(tab, "Meltdown") == ["One spin too many 0:13"]
   expect printed(tab, "Driving") == ["Time in store 0:13", "Pirouettes 5", "Crashes 0"]
 
+  expect not tab.is_visible("Your best yet in this mood!")
   tab.click("Same list again")
   wait(1500ms)
   expect tab.texts(css(".shopping-list li")) == list and tab.count(css(".basket *")) == 0

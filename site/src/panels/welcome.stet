@@ -3,6 +3,7 @@ import widgets/dialog
 import ../game
 import ../rules/expression { Expression }
 import ../rules/temper { Mood }
+import ../rules/ticks { clock }
 import ../scene/displays { burst }
 import ../scene/exhibits { Lobster }
 import ../scene/family { FamilyArt }
@@ -28,6 +29,7 @@ pub view Welcome() {
       for mood in Mood.all {
         <button aria-pressed={mood == game.mood} on.click={game.choose_mood(mood)}>
           {mood.label}
+          <Best mood={mood}/>
         </button>
       }
     </div>
@@ -39,6 +41,12 @@ table mood_face(mood: Mood) -> Expression {
   :rested    => :content
   :hungry    => :curious
   :overtired => :whining
+}
+
+view Best(mood: Mood) {
+  best = game.bests.best(mood) else return
+
+  <small class="best">" {"★".repeat(best.stars)} {clock(best.ticks)}"</small>
 }
 
 view Lessons() {

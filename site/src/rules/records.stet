@@ -1,0 +1,25 @@
+// The best trip so far in each mood.
+import json { Json }
+import ./temper { Mood }
+
+pub type StarCount = Int where 1 <= it <= 5
+
+pub data Record { mood: Mood, stars: StarCount, ticks: Size }
+pub Record is Json
+
+pub data Records { bests: List<Record> = [] }
+pub Records is Json
+
+pub fn Records.best(self, mood: Mood) -> Record? { @bests.first_where(it => it.mood == mood) }
+
+// Keeps a trip if it has more stars than the best, or as many in less time, and says whether it
+// did.
+pub fn Records.offer(edit self, record: Record) -> Bool {
+  if @best(record.mood) is some(best) and (record.stars, best.ticks) <= (best.stars, record.ticks) {
+    return false
+  }
+
+  @bests.retain(it => it.mood != record.mood)
+  @bests.push(record)
+  true
+}
