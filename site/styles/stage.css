@@ -29,7 +29,7 @@
 .minimap .goal { fill: var(--leaf); }
 .minimap .you { fill: var(--sun); stroke: var(--ink); stroke-width: 20; }
 
-@container (width < 900px) or (height < 480px) {
+@media (max-width: 900px), (max-height: 560px) {
   .minimap { display: block; }
 }
 
