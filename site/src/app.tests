@@ -62,3 +62,22 @@ test "a damaged record is ignored" {
   tab.reload()
   expect tab.count(css(".best")) == 0 and tab.is_visible("Start shopping")
 }
+
+test "sound starts on, a crash can be played, and muting is remembered" {
+  set_time_limit(120s)
+  tab = open_tab("/")
+  tab.set_frame_rate(10)
+  tab.click("Start shopping")
+  hold(tab, "left", 2500ms)
+  expect tab.texts(css(".fuss, .clock")) == ["Fuss 1%", "0:02"]
+  expect tab.attribute("Mute", "aria-pressed") == "false"
+  tab.click("Mute")
+  tab.reload()
+  tab.click("Start shopping")
+  expect tab.attribute("Mute", "aria-pressed") == "true"
+}
+
+test "random clicks and keys don't break the page" {
+  set_time_limit(120s)
+  start_trip(frames_per_second: 4).run_random_steps(25)
+}

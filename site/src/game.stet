@@ -2,12 +2,14 @@
 import storage
 import ./controls
 import ./rules/cart { Cart }
+import ./rules/cues { cues_between }
 import ./rules/expression { expression_on }
 import ./rules/records { Record, Records, StarCount }
 import ./rules/stars { stars_for }
 import ./rules/temper { Mood }
 import ./rules/ticks { ticks_per_second }
 import ./rules/trip { Trip }
+import ./sound
 
 const tick_ms = 1000.0 / F64(ticks_per_second)
 
@@ -72,6 +74,7 @@ pub fn pause() {
 // A key that was let go in a dialog or in another window may never have been reported.
 pub fn resume() {
   controls.release_all()
+  sound.wake()
   @phase = :shopping
 }
 
@@ -104,12 +107,15 @@ task print_receipt {
 }
 
 fn advance(ms: F64) {
+  before = copy @trip
   @spare_ms += ms
   while @spare_ms >= tick_ms {
     @spare_ms -= tick_ms
     @previous_cart = @trip.cart
     @trip.tick(controls.steering)
   }
+
+  for cue in cues_between(before, @trip) { sound.play(cue) }
 }
 
 task pause_on_leaving {

@@ -4,9 +4,11 @@ import ./rules/autopilot { route }
 import ./rules/goods { Grocery }
 import ./rules/vector { Vector }
 
+// This mutes the page, since sound would move the test to Chromium, which is much slower.
 pub fn start_trip(mood: Str = "Just napped", frames_per_second: Int = 60) -> BrowserTab {
   tab = open_tab("/")
   tab.set_frame_rate(frames_per_second)
+  tab.store(:local, "candy-aisle-muted", "true")
   tab.click(mood)
   tab.click("Start shopping")
   tab

@@ -19,6 +19,7 @@ fn drag(tab: BrowserTab, dx: F64, dy: F64) {
 }
 
 test "one thumb slides while the other spins, and each lets go by itself" {
+  set_time_limit(120s)
   tab = start_on_phone()
   drag(tab, 20.0, -8.0)
   tab.finger_down("Spin right", 30.0, 30.0, finger: 2)
@@ -36,6 +37,7 @@ test "one thumb slides while the other spins, and each lets go by itself" {
 }
 
 test "a drag that's interrupted by a pause doesn't keep pushing" {
+  set_time_limit(120s)
   tab = start_on_phone()
   drag(tab, 60.0, 0.0)
   tab.press("p")
@@ -45,6 +47,7 @@ test "a drag that's interrupted by a pause doesn't keep pushing" {
 }
 
 test "on a phone, the view and the map follow the cart" {
+  set_time_limit(120s)
   tab = start_on_phone()
   drag(tab, 60.0, -8.0)
   wait(2500ms)

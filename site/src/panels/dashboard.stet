@@ -3,6 +3,7 @@ import icons { Icon }
 import ../game
 import ../rules/ticks { clock }
 import ../scene/goods_art { ItemIcon }
+import ../sound
 import ./face { Face }
 
 pub view Dashboard() {
@@ -15,6 +16,14 @@ pub view Dashboard() {
     <ShoppingList/>
     <div class="corner">
       <span class="clock" role="timer">{clock(game.trip.ticks)}</span>
+      <button
+        class="icon"
+        aria-label="Mute"
+        aria-pressed={sound.is_muted}
+        on.click={sound.toggle_muting()}
+      >
+        <Icon name={if sound.is_muted { icons.volume_x } else { icons.volume_2 }}/>
+      </button>
       <button class="icon" aria-label="Pause" on.click={game.pause()}>
         <Icon name={icons.pause}/>
       </button>

@@ -5,6 +5,7 @@ import ../rules/vector { Vector }
 with test_tabs
 
 test "the clock runs, and his fuss climbs with boredom until he whines" {
+  set_time_limit(120s)
   tab = start_trip()
   tab.set_frame_rate(10)
   wait(61500ms)
@@ -16,6 +17,7 @@ test "the clock runs, and his fuss climbs with boredom until he whines" {
 }
 
 test "the list names just the groceries that are marked in the store" {
+  set_time_limit(120s)
   tab = start_trip()
   names = tab.texts(css(".shopping-list li"))
   expect names.size == 9 and tab.count(css(".grocery")) == 9
@@ -23,6 +25,7 @@ test "the list names just the groceries that are marked in the store" {
 }
 
 test "he wonders, then demands, and then acts innocent" {
+  set_time_limit(120s)
   tab = start_trip()
   expect tab.is_visible("No cravings")
   drive_to(tab, 410.0, 700.0, facing_west)

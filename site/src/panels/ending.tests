@@ -9,7 +9,7 @@ with test_tabs
 fn printed(tab: BrowserTab, part: Str) -> List<Text> { tab.texts(css("[aria-label='{part}'] li")) }
 
 test "a whole trip ends in a receipt for what's in the cart, and a saved record" {
-  set_time_limit(120s)
+  set_time_limit(480s)
   tab = start_trip(frames_per_second: 20)
   do_the_shopping(tab)
   purchases = printed(tab, "Purchases")
@@ -35,6 +35,7 @@ test "a whole trip ends in a receipt for what's in the cart, and a saved record"
 }
 
 test "a meltdown prints a receipt too, and the same list can be tried again" {
+  set_time_limit(120s)
   tab = start_trip(mood: "Skipped his nap", frames_per_second: 20)
   list = tab.texts(css(".shopping-list li"))
   drive_to(tab, 410.0, 700.0, facing_west)

@@ -6,6 +6,7 @@ import ../player {
 with test_tabs
 
 test "a treat's ring fills as he stares, and then he keeps a thread to it and reaches for it" {
+  set_time_limit(120s)
   tab = start_trip()
   drive_to(tab, 410.0, 700.0, facing_west)
   expect tab.count(css(".treat .gauge, .craved, .memory, .arm")) == 0
@@ -25,6 +26,7 @@ test "a treat's ring fills as he stares, and then he keeps a thread to it and re
 }
 
 test "a distraction's bar runs down only while he watches it" {
+  set_time_limit(120s)
   tab = start_trip()
   drive_to(tab, 560.0, 700.0, facing_west)
   expect numbers(tab, "[data-name=pinwheel] .novelty", "width") == [60.0]
