@@ -1,5 +1,5 @@
 // The toddler, from one tick to the next: what he looks at, what upsets him and what he grabs.
-import ./craving { Temptation, reach_for, ticks_to_crave }
+import ./craving { Temptation, arm_length, reach_for, ticks_to_crave }
 import ./floor_plan { Distraction, shelves, treat_place }
 import ./geometry { Point }
 import ./goods { Treat }
@@ -61,6 +61,9 @@ pub fn Toddler.look(edit self, gaze: Gaze) {
 
 // Returns a treat once he has stretched toward it for long enough to get it.
 pub fn Toddler.reach(edit self, seat: Point) -> Treat? {
+  // Nothing gets into the cart from beyond his arm.
+  claim if result is some(treat) { seat.is_within(arm_length, treat_place(treat)) }
+
   // He grabs only what he's reaching for.
   claim if result is some(treat) {
     reach_for(old @temptations, seat) is some(chosen) and (old @temptations)[chosen].treat == treat

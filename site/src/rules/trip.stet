@@ -2,7 +2,7 @@
 import math { pi, tau }
 import random
 import ./cart { Cart, Steering }
-import ./craving { Temptation, reach_for }
+import ./craving { Temptation, arm_length, reach_for }
 import ./floor_plan { grocery_place, shelves }
 import ./geometry { Point }
 import ./goods { Grocery, Item }
@@ -43,6 +43,10 @@ pub type Trip {
   // This is how far the cart has turned since it was last steady.
   twirl: F64 = 0.0,
 }
+  // The till can't be passed with anything missing.
+  claim if @has_paid {
+    every grocery in @list { @basket.has(:grocery(grocery)) }
+  }
   // Nobody is ever charged for a treat that he hasn't seen.
   claim every item in @basket {
     if item is :treat(treat) { @toddler.has_had_a_good_look_at(treat) }
@@ -76,6 +80,13 @@ pub fn Trip.ticks_spent_on(self, errand: Errand) -> Int {
 }
 
 pub fn Trip.reaching_for(self) -> Temptation? {
+  claim if result is some(chosen) { chosen.is_craved_within_reach(@seat()) }
+  claim every other in @toddler.temptations {
+    if other.feeling is :craving(strength) and @seat().is_within(arm_length, other.at) {
+      result is some(chosen) and chosen.feeling is :craving(strongest) and strongest >= strength
+    }
+  }
+
   @toddler.temptations[try reach_for(@toddler.temptations, @seat())]
 }
 
