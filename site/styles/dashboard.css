@@ -8,20 +8,64 @@
   padding: 6px 16px;
 }
 
-.toddler { display: grid; grid-template-columns: min-content minmax(0, 240px); align-items: center; gap: 2px 10px; }
+.toddler {
+  display: grid;
+  grid-template-columns: min-content minmax(0, 240px);
+  align-items: center;
+  gap: 2px 10px;
+}
+
 .face { width: 72px; max-width: none; stroke-width: 2.5; }
 .toddler .face { grid-row: span 2; }
 
-.fuss { position: relative; align-self: end; height: 26px; overflow: hidden; border-radius: 13px; background: #4a3857; }
+.fuss {
+  position: relative;
+  align-self: end;
+  height: 26px;
+  overflow: hidden;
+  border-radius: 13px;
+  background: #4a3857;
+}
+
 .fuss div { height: 100%; }
-.fuss span { position: absolute; inset: 0 12px; font-weight: 800; line-height: 26px; white-space: nowrap; }
+
+.fuss span {
+  position: absolute;
+  inset: 0 12px;
+  font-weight: 800;
+  line-height: 26px;
+  white-space: nowrap;
+}
 
 /* This marks where a near tantrum begins. */
-.fuss::after { content: ""; position: absolute; inset: 0 0 0 70%; background: repeating-linear-gradient(120deg, #fff3 0 4px, #0000 4px 9px); }
+.fuss::after {
+  content: "";
+  position: absolute;
+  inset: 0 0 0 70%;
+  background: repeating-linear-gradient(120deg, #fff3 0 4px, #0000 4px 9px);
+}
 
-.cravings { display: flex; align-self: start; align-items: center; gap: 4px; height: 28px; color: #d9c8e4; white-space: nowrap; }
+.cravings {
+  display: flex;
+  align-self: start;
+  align-items: center;
+  gap: 4px;
+  height: 28px;
+  color: #d9c8e4;
+  white-space: nowrap;
+}
+
 .craving { flex: 0 1 28px; min-width: 0; }
-.craving .item-icon { display: block; width: 28px; max-width: none; height: 28px; padding: 2px; border-radius: 50%; background: #ffe3ef; }
+
+.craving .item-icon {
+  display: block;
+  width: 28px;
+  max-width: none;
+  height: 28px;
+  padding: 2px;
+  border-radius: 50%;
+  background: #ffe3ef;
+}
 
 .shopping-list {
   position: relative;
@@ -39,7 +83,15 @@
 .shopping-list li { display: grid; place-items: center; margin: 0; padding: 0; }
 .shopping-list li:has(del) .item-icon { opacity: 0.25; }
 .shopping-list del { color: #7d7284; text-decoration: line-through 2px var(--leaf); }
-.shopping-list .all-done { position: absolute; inset: 0; border-radius: 8px; background: #b9efd0; color: #0b5c3a; font-size: 16px; }
+
+.shopping-list .all-done {
+  position: absolute;
+  inset: 0;
+  border-radius: 8px;
+  background: #b9efd0;
+  color: #0b5c3a;
+  font-size: 16px;
+}
 
 .corner { display: flex; justify-content: end; align-items: center; gap: 8px; }
 .corner button { flex: none; border: 0; background: #4a3857; color: var(--paper); }
@@ -56,7 +108,13 @@
 
 @media (max-width: 1040px) and (orientation: landscape), (max-width: 620px) {
   .toddler .face { width: 54px; }
-  .shopping-list { grid-template-columns: repeat(9, minmax(0, 34px)); padding: 3px 6px; font-size: 0; }
+
+  .shopping-list {
+    grid-template-columns: repeat(9, minmax(0, 34px));
+    padding: 3px 6px;
+    font-size: 0;
+  }
+
   .shopping-list .item-icon { width: 100%; }
   .clock { font-size: 18px; }
 }

@@ -29,30 +29,84 @@ dialog::backdrop { background: #2a1d3399; backdrop-filter: none; }
 .welcome { width: min(720px, 100vw - 20px); }
 .title { display: flex; align-items: center; gap: 16px; }
 .title .face { width: clamp(64px, 16vw, 104px); }
-.title h1 { color: #e5156f; font-size: clamp(34px, 9vw, 62px); font-weight: 900; line-height: 1; text-align: left; }
+
+.title h1 {
+  color: #e5156f;
+  font-size: clamp(34px, 9vw, 62px);
+  font-weight: 900;
+  line-height: 1;
+  text-align: left;
+}
+
 .title small { display: block; color: var(--ink); font-size: 0.45em; font-weight: inherit; }
 .pitch { font-size: 17px; }
 
 .lessons { display: grid; grid-template-columns: repeat(3, 1fr); gap: 18px; list-style: none; }
-.lessons li { display: grid; align-content: start; justify-items: center; gap: 6px; line-height: 1.3; }
+
+.lessons li {
+  display: grid;
+  align-content: start;
+  justify-items: center;
+  gap: 6px;
+  line-height: 1.3;
+}
+
 .lessons svg { width: 165px; }
 .lessons b { display: block; font-size: 16px; }
 
-.poster .keys { display: flex; flex-wrap: wrap; justify-content: center; justify-self: stretch; gap: 6px 26px; padding: 12px; border-radius: 12px; background: #f3ead8; }
+.poster .keys {
+  display: flex;
+  flex-wrap: wrap;
+  justify-content: center;
+  justify-self: stretch;
+  gap: 6px 26px;
+  padding: 12px;
+  border-radius: 12px;
+  background: #f3ead8;
+}
+
 .keys span { display: flex; align-items: center; gap: 4px; }
 .keys b { margin-right: 4px; }
 .keys small { flex-basis: 100%; color: #63566b; font-size: 13px; }
-.keys kbd { display: grid; place-items: center; width: 28px; height: 28px; border: 2px solid var(--ink); border-bottom-width: 4px; border-radius: 6px; background: #fff; color: var(--ink); font-size: 14px; font-weight: 800; }
+
+.keys kbd {
+  display: grid;
+  place-items: center;
+  width: 28px;
+  height: 28px;
+  border: 2px solid var(--ink);
+  border-bottom-width: 4px;
+  border-radius: 6px;
+  background: #fff;
+  color: var(--ink);
+  font-size: 14px;
+  font-weight: 800;
+}
 
 .moods { display: grid; grid-template-columns: repeat(3, 1fr); justify-self: stretch; gap: 8px; }
-.moods button { flex-direction: column; gap: 2px; padding: 8px 4px; border: 2px solid #ddd0bb; white-space: normal; }
+
+.moods button {
+  flex-direction: column;
+  gap: 2px;
+  padding: 8px 4px;
+  border: 2px solid #ddd0bb;
+  white-space: normal;
+}
+
 .moods [aria-pressed="true"] { border-color: var(--ink); background: #ffe680; color: var(--ink); }
 
 @media (max-width: 620px) {
   .poster { gap: 12px; padding: 28px 14px 16px; font-size: 14px; }
   .pitch { font-size: 15px; }
   .lessons { grid-template-columns: 1fr; gap: 8px; }
-  .lessons li { grid-template-columns: 96px 1fr; place-items: center start; gap: 12px; text-align: left; }
+
+  .lessons li {
+    grid-template-columns: 96px 1fr;
+    place-items: center start;
+    gap: 12px;
+    text-align: left;
+  }
+
   .lessons svg { width: 96px; }
   .moods button { font-size: 13px; }
 }

@@ -7,7 +7,15 @@
 
 .gauge { fill: none; stroke: currentColor; stroke-width: 8; }
 
-.zone { fill: var(--leaf); fill-opacity: 0.13; stroke: var(--leaf); stroke-opacity: 0.5; stroke-width: 2; stroke-dasharray: 7 7; }
+.zone {
+  fill: var(--leaf);
+  fill-opacity: 0.13;
+  stroke: var(--leaf);
+  stroke-opacity: 0.5;
+  stroke-width: 2;
+  stroke-dasharray: 7 7;
+}
+
 .grocery { color: var(--leaf); }
 .plate { fill: #fff; stroke: var(--leaf); stroke-width: 5; }
 
@@ -34,8 +42,24 @@
 }
 
 .speech rect, .speech path { fill: #fff; }
-.speech text { fill: var(--ink); stroke: none; font-size: 19px; font-weight: 800; text-anchor: middle; }
+
+.speech text {
+  fill: var(--ink);
+  stroke: none;
+  font-size: 19px;
+  font-weight: 800;
+  text-anchor: middle;
+}
 
 /* The player's eyes are on the cart, so the edges of the store turn red while a meltdown is close. */
-.stage::after { content: ""; position: absolute; inset: 0; box-shadow: inset 0 0 90px 20px #f01840; opacity: 0; transition: opacity 0.4s; pointer-events: none; }
+.stage::after {
+  content: "";
+  position: absolute;
+  inset: 0;
+  box-shadow: inset 0 0 90px 20px #f01840;
+  opacity: 0;
+  transition: opacity 0.4s;
+  pointer-events: none;
+}
+
 .stage.alarmed::after { opacity: 0.7; }

@@ -1,7 +1,20 @@
 /* The window onto the store, and the controls for fingers. */
 
-.stage { position: relative; overflow: clip; container-type: size; user-select: none; -webkit-user-select: none; }
-.touchpad, .joystick { position: absolute; inset: 0; width: 100%; height: 100%; touch-action: none; }
+.stage {
+  position: relative;
+  overflow: clip;
+  container-type: size;
+  user-select: none;
+  -webkit-user-select: none;
+}
+
+.touchpad, .joystick {
+  position: absolute;
+  inset: 0;
+  width: 100%;
+  height: 100%;
+  touch-action: none;
+}
 
 /* These change on every frame. If they were inherited, everything in the store would be restyled. */
 @property --across { syntax: "<number>"; inherits: false; initial-value: 0; }
@@ -24,7 +37,18 @@
 
 .joystick { fill: #fff5; stroke: #33243a88; stroke-width: 2; pointer-events: none; }
 
-.minimap { display: none; position: absolute; top: 6px; right: 10px; width: 140px; border: 2px solid var(--ink); border-radius: 8px; background: #fffaf0e0; pointer-events: none; }
+.minimap {
+  display: none;
+  position: absolute;
+  top: 6px;
+  right: 10px;
+  width: 140px;
+  border: 2px solid var(--ink);
+  border-radius: 8px;
+  background: #fffaf0e0;
+  pointer-events: none;
+}
+
 .minimap.on-left { left: 10px; }
 .minimap .goal { fill: var(--leaf); }
 .minimap .you { fill: var(--sun); stroke: var(--ink); stroke-width: 20; }
@@ -34,7 +58,17 @@
 }
 
 .spinners { display: none; position: absolute; right: 14px; bottom: 12px; gap: 12px; }
-.spinners button { width: 72px; height: 72px; border: 3px solid var(--ink); border-radius: 50%; background: #ffd23fb0; color: var(--ink); touch-action: none; }
+
+.spinners button {
+  width: 72px;
+  height: 72px;
+  border: 3px solid var(--ink);
+  border-radius: 50%;
+  background: #ffd23fb0;
+  color: var(--ink);
+  touch-action: none;
+}
+
 .spinners button:active { background: var(--sun); }
 .spinners svg { width: 32px; height: 32px; }
 .poster .touch-help { display: none; }
