@@ -57,3 +57,15 @@ test "on a phone, the view and the map follow the cart" {
   expect numbers(tab, ".you", "cx")[0].is_near(cart_place(tab).x, 6.0)
   expect not tab.overflows_horizontally(css("html"))
 }
+
+test "dragging the mouse slides the cart" {
+  set_time_limit(120s)
+  tab = player.start_trip(frames_per_second: 10)
+  tab.point_at(css(".touchpad"), 600.0, 300.0)
+  tab.pointer_down()
+  tab.point_at(css(".touchpad"), 600.0, 200.0)
+  wait(1s)
+  tab.pointer_up()
+  expect cart_place(tab).x == 170.0 and cart_place(tab).y < 700.0
+  expect tab.count(css(".joystick")) == 0
+}

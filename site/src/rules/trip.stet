@@ -97,6 +97,13 @@ pub fn Trip.tick(edit self, steering: Steering) {
     @cart.gaze().sees(before.at, shelves) or @toddler.temptations[i].is_no_keener_than(before)
   }
 
+  // A treat gets into the cart only from within arm's length of where the cart now is.
+  claim every item in @basket {
+    if item is :treat(treat) and not (old @basket).has(item) {
+      @seat().is_within(arm_length, floor_plan.treat_place(treat))
+    }
+  }
+
   // The cart can't change once its receipt is printed.
   claim if old @is_over() { identical(self, old self) }
 

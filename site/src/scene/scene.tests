@@ -19,6 +19,8 @@ test "a treat's ring fills as he stares, and then he keeps a thread to it and re
 
   // He's facing away by now, and his arm still goes south to the balloon.
   steer_until(tab, Vector { x: 410.0, y: 765.0 }, facing_north, () => tab.count(css(".arm")) == 1)
+  player.hold(tab, "e", 200ms)
+  expect player.cart_degrees(tab) > 30.0
   expect (player.cart_degrees(tab) + numbers(tab, ".arm", "transform")[0]).is_near(90.0, 10.0)
   wait(700ms)
   expect tab.attribute(css(".basket [data-item]"), "data-item") == "Balloon"
@@ -37,4 +39,11 @@ test "a distraction's bar runs down only while he watches it" {
   wait(2600ms)
   expect tab.attribute(css(".stale"), "data-name") == "pinwheel"
   expect numbers(tab, "[data-name=lobsters] .novelty", "width") == [60.0]
+}
+
+test "the beam stops at a shelf" {
+  set_time_limit(120s)
+  tab = start_trip(frames_per_second: 20)
+  drive_to(tab, 130.0, 420.0, facing_west)
+  for point in numbers(tab, ".beam", "points")[2..].chunks(2) { expect point[0] == 64.0 }
 }
