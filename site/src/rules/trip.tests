@@ -1,17 +1,49 @@
-const facing_west = 0.0
-const facing_east = pi
-const facing_north = pi / 2.0
+pub const facing_west = 0.0
+pub const facing_east = pi
+pub const facing_north = pi / 2.0
 
 // The heading is named for the way that the toddler faces.
-fn park(edit trip: Trip, x: F64, y: F64, heading: F64) {
+pub fn park(edit trip: Trip, x: F64, y: F64, heading: F64) {
   trip.cart = Cart { position: Vector { x, y }, heading }
 }
 
-fn run(edit trip: Trip, ticks: Int, steering: Steering = Steering {}) {
+pub fn run(edit trip: Trip, ticks: Int, steering: Steering = Steering {}) {
   for _ in 0..ticks { trip.tick(steering) }
 }
 
-fn trip_for_milk() -> Trip { Trip { list: [:milk], temper: Temper(:hungry) } }
+pub fn run_until(edit trip: Trip, is_done: fn(Trip) -> Bool, steering: Steering = Steering {}) {
+  while not is_done(trip) {
+    if trip.is_over() { panic("the trip ended first") }
+    trip.tick(steering)
+  }
+}
+
+// Parks on the open floor in front of a place, with the toddler facing it.
+pub fn park_facing(edit trip: Trip, place: Point) {
+  for quarter in 0..4 {
+    heading = F64(quarter) * pi / 2.0
+    seat = Vector.at(place) + Vector.toward(heading) * 55.0
+    if floor_plan.obstacles.all(it => (seat - seat.nearest_in(it)).length() > 50.0) {
+      park(edit trip, seat.x, seat.y, heading)
+      return
+    }
+  }
+
+  panic("there's no room for a cart at {place.x}, {place.y}")
+}
+
+// Waits by an item until the parent has picked it, or the toddler has grabbed it.
+pub fn fetch(edit trip: Trip, item: Item) {
+  park_facing(edit trip, match item {
+    :grocery(grocery) => grocery_place(grocery)
+    :treat(treat) => floor_plan.treat_place(treat)
+  })
+
+  run_until(edit trip, it => it.basket.has(item))
+}
+
+pub fn trip_for(list: [Grocery], mood: Mood) -> Trip { Trip { list, temper: Temper(mood) } }
+fn trip_for_milk() -> Trip { trip_for([:milk], :hungry) }
 
 test "every list has nine different things, and the candles are one" (seed: Int) {
   list = Trip(seed, :rested).list

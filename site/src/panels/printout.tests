@@ -1,0 +1,122 @@
+// These draw the receipt outside a page, so they can try many carts without driving to each thing.
+import html
+import ../rules/cart { Steering }
+import ../rules/goods { Grocery, Item, Treat }
+import ../rules/trip { facing_west, fetch, park, run_until, trip_for }
+import ../rules/vector { Vector }
+
+// The text of each row in one part of the receipt.
+fn printed(trip: Trip, part: Str) -> List<Text> {
+  var rows = List<Text>(), is_inside = false
+  for token in html.tokens(Printout.html(trip).text()) {
+    match token {
+      :start(tag) if tag.name == "ul" => is_inside = tag.get("aria-label") == part
+      :end("ul") => is_inside = false
+      :start(tag) if is_inside and tag.name == "li" => rows.push("")
+      :text(text) if is_inside => rows[rows.size - 1].add(text)
+      else => {}
+    }
+  }
+
+  rows
+}
+
+fn trip_with(items: [Item]) -> Trip {
+  var trip = trip_for(Grocery.all, :rested)
+  for item in items { fetch(edit trip, item) }
+  trip
+}
+
+fn row(label: Str, cents: Int) -> Text { "{label} ${cents / 100}.{(cents % 100).zero_pad(2)}" }
+fn rows_for(items: [Item]) -> List<Text> { items.map(it => row(it.label(), it.price().units)) }
+
+fn cents_in(line: Str) -> Int {
+  (line.cut('$').1 else "").replace(".", "").to_int() else panic("there's no price in {line}")
+}
+
+test "the printed lines match any cart, and add up to the printed total" (items: List<Item>) {
+  trip = trip_with(items)
+  (purchases, grabbed) = (printed(trip, "Purchases"), printed(trip, "Secretly grabbed"))
+  groceries = rows_for(trip.basket.filter(it => it is :grocery(_)))
+  treats = rows_for(trip.basket.filter(it => it is :treat(_)))
+  expect purchases == if groceries.is_empty() { ["None"] } else { groceries }
+  expect grabbed == if treats.is_empty() { ["None"] } else { treats }
+
+  subtotal = (purchases + grabbed).filter(it => it != "None").sum(it => cents_in(it))
+  tax = (grabbed.filter(it => it != "None").sum(it => cents_in(it)) * 8 + 50) / 100
+  expect printed(trip, "Sums")
+    == [row("Subtotal", subtotal), row("Treat tax 8%", tax), row("Total", subtotal + tax)]
+}
+
+test "one of everything in the store is printed with its own name and price" {
+  trip = trip_with(Grocery.all.map(it => Item.grocery(it)) + Treat.all.map(it => Item.treat(it)))
+  expect printed(trip, "Purchases") == [
+    "Bananas $1.87", "Apples $4.29", "Broccoli $2.49", "Carrots $1.69", "Bread $3.79",
+    "Cheese $5.46", "Fish $9.13", "Milk $3.59", "Eggs $4.19", "Coffee $11.99", "Pasta $1.39",
+    "Soup $2.15", "Candles $2.99", "Diapers $18.49", "Peas $1.95",
+  ]
+  expect printed(trip, "Secretly grabbed") == [
+    "Balloon $4.99", "Cupcake $2.75", "Donut $1.29", "Sugar Comets $5.79", "Cookie $1.99",
+    "Lollipop $0.89", "Gummy bear $3.49", "Chocolate $2.39", "Toffee $0.65", "Dinosaur $12.99",
+    "Rubber duck $3.25", "Ice cream $4.49", "Soda $1.79", "Gumballs $0.75",
+  ]
+  expect printed(trip, "Sums") == ["Subtotal $122.96", "Treat tax 8% $3.80", "Total $126.76"]
+}
+
+// Returns the time at which he reached the brink.
+fn provoke(edit trip: Trip, steering: Steering = Steering {}) -> Text {
+  run_until(edit trip, it => it.temper.percent() >= 70, steering: steering)
+  clock(trip.ticks)
+}
+
+fn calm_down_by_the_door(edit trip: Trip) {
+  park(edit trip, 170.0, 780.0, facing_west)
+  run_until(edit trip, it => it.temper.percent() < 50)
+}
+
+test "every near tantrum is printed in order, with its own cause and time" {
+  var trip = trip_for([:milk], :rested)
+  park(edit trip, 825.0, 430.0, facing_west)
+  denied = provoke(edit trip)
+
+  calm_down_by_the_door(edit trip)
+  dizzy = provoke(edit trip, steering: Steering { twist: 1.0 })
+  turns = (trip.cart.heading.to_degrees() / 360.0).floor().to_int_clamped()
+
+  calm_down_by_the_door(edit trip)
+  var crashes = 0
+  while trip.temper.percent() < 70 {
+    park(edit trip, 120.0, 780.0, facing_west)
+    crashes += 1
+    run_until(edit trip, it => it.crashes == crashes, steering: Steering {
+      push: Vector { x: -1.0 },
+    })
+  }
+
+  crashed = clock(trip.ticks)
+  calm_down_by_the_door(edit trip)
+  bored = provoke(edit trip)
+  run_until(edit trip, it => it.temper.percent() == 100)
+  end = clock(trip.ticks)
+
+  expect Set.of([denied, dizzy, crashed, bored, end]).size == 5
+  expect printed(trip, "Near tantrums") == [
+    "Cookie denied {denied}",
+    "One spin too many {dizzy}",
+    "Your driving {crashed}",
+    "Sheer boredom {bored}",
+  ]
+  expect printed(trip, "Meltdown") == ["Sheer boredom {end}"]
+  expect printed(trip, "Driving")
+    == ["Time in store {end}", "Pirouettes {turns}", "Crashes {crashes}"]
+  expect Printout.html(trip).text().contains("Have you tried our delivery?")
+}
+
+test "a calm trip's receipt has no near tantrums and no meltdown" {
+  var trip = trip_for([], :rested)
+  park(edit trip, 1420.0, 780.0, facing_west)
+  run_until(edit trip, it => it.has_paid)
+  expect printed(trip, "Near tantrums") == ["None"] and printed(trip, "Meltdown") == []
+  expect printed(trip, "Driving") == ["Time in store 0:02", "Pirouettes 0", "Crashes 0"]
+  expect Printout.html(trip).text().contains("Thank you. Come again!")
+}
