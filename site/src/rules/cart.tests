@@ -33,6 +33,20 @@ test "the toddler looks out of the back" {
   expect not parked.gaze().sees(Point { x: 100, y: 0 }, [])
 }
 
+test "he faces straight back whichever way the cart points, and however it's moving" (
+  degrees: i16,
+  speed: i8,
+) {
+  heading = F64(degrees).to_radians()
+  seat = Vector { x: 700.0, y: 400.0 }
+  gaze =
+    Cart { position: seat, heading, velocity: Vector { x: F64(speed) }, spin: F64(speed) }.gaze()
+  for turn in [0.0, 90.0, 134.0, 136.0, 180.0, 224.0, 226.0, 270.0] {
+    target = (seat + Vector.toward(heading + turn.to_radians()) * 300.0).rounded()
+    expect gaze.sees(target, []) == (135.0 < turn < 225.0)
+  }
+}
+
 test "it bounces off a shelf, and says how hard it hit" {
   var cart = Cart { ..parked, velocity: Vector { x: 200.0 } }
   bump = cart.roll(Steering {}, false, [Area { left: 47, top: -50, right: 90, bottom: 50 }])

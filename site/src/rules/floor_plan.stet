@@ -54,6 +54,15 @@ pub const fixtures: List<Fixture> = [
 
 pub const shelves = fixtures.filter(it => it.section.is_tall).map(it => it.area)
 
+// He sees over the fruit stands, the flowers, the till and the exhibits, and over nothing else.
+claim every placed in fixtures {
+  shelves.has(placed.area)
+    == (placed.section is not :banana_stand | :apple_stand | :flowers | :till | :exhibit)
+}
+
+// Nothing that isn't in the store blocks his view.
+claim every shelf in shelves { fixtures.any(it => it.area == shelf) }
+
 // The walls are just outside the picture.
 pub const obstacles = fixtures.map(it => it.area) + [
   area(-100, -100, 0, height + 100),

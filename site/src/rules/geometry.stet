@@ -53,3 +53,33 @@ pub proof fn no_line_slips_through(area: Area, from: Point, to: Point, step: Int
   require steps_into(area, from, to, step, steps)
   claim area.is_between(from, to)
 }
+
+// A line that enters an area starts inside it, or comes in where it's level with one of its edges.
+pub spec fn enters(area: Area, from: Point, to: Point) -> Bool {
+  (across, down) = ((to.x - from.x).abs(), (to.y - from.y).abs())
+  steps_into(area, from, to, 0, 1)
+    or steps_into(area, from, to, (area.left - from.x).abs(), across)
+    or steps_into(area, from, to, (area.right - from.x).abs(), across)
+    or steps_into(area, from, to, (area.top - from.y).abs(), down)
+    or steps_into(area, from, to, (area.bottom - from.y).abs(), down)
+}
+
+// An area is never said to be in the way of a line that misses it.
+pub proof fn no_line_is_stopped_by_air(area: Area, from: Point, to: Point) {
+  claim if area.is_between(from, to) { enters(area, from, to) }
+
+  if not area.is_between(from, to) { return }
+  (across, down) = ((to.x - from.x).abs(), (to.y - from.y).abs())
+  gap_across = max(max(area.left - from.x, from.x - area.right), 0)
+  gap_down = max(max(area.top - from.y, from.y - area.bottom), 0)
+
+  // The line is inside once it has closed both gaps, so what matters is which it closes last.
+  if gap_across == 0 and gap_down == 0 {
+    prove steps_into(area, from, to, 0, 1)
+  } else if gap_across > 0 and gap_across * down >= gap_down * across {
+    prove steps_into(area, from, to, gap_across, across)
+  } else {
+    prove 0 < gap_down <= down and gap_across * down <= gap_down * across
+    prove steps_into(area, from, to, gap_down, down) by { cases from.y < area.top }
+  }
+}

@@ -22,6 +22,29 @@ test "he craves the cookies in his aisle, and not the cereal behind them" {
   expect toddler.cravings().map(it => it.treat) == [:cookie]
 }
 
+test "each aisle's shelf hides the treat on its far side" {
+  (treat, x, y) = each(
+    (Treat.cereal, 380, 330),
+    (Treat.cookie, 590, 430),
+    (Treat.chocolate, 820, 440),
+    (Treat.dinosaur, 1030, 500),
+    (Treat.dinosaur, 1450, 500),
+    (Treat.ice_cream, 1260, 430),
+  )
+  gaze = gaze_at(treat_place(treat), x, y)
+  expect gaze.sees(treat_place(treat), [])
+
+  var toddler = Toddler()
+  stare(edit toddler, gaze, 600)
+  expect not toddler.in_view.has(treat) and not toddler.cravings().any(it => it.treat == treat)
+}
+
+test "he sees the balloon over the flowers" {
+  var toddler = Toddler()
+  stare(edit toddler, gaze_at(treat_place(:balloon), 330, 870), 342)
+  expect toddler.cravings().map(it => it.treat) == [:balloon]
+}
+
 test "he grabs a craving once, after an unbroken stretch" {
   var toddler = Toddler()
   expect stretch(edit toddler, by_the_cookies.eye, 100) == []
