@@ -74,6 +74,11 @@ pub fn Temptation.satisfy(edit self) {
 
 // He remembers where it is, so it doesn't matter which way he's facing.
 pub fn Temptation.is_craved_within_reach(self, seat: Point) -> Bool {
+  // The claims about reaching all rest on this one, so it uses no helper and no constant.
+  spec across = @at.x - seat.x
+  spec down = @at.y - seat.y
+  claim result == (@feeling is :craving(_) and across * across + down * down <= 78 * 78)
+
   @is_craved() and seat.is_within(arm_length, @at)
 }
 

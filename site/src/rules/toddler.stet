@@ -7,7 +7,10 @@ import ./sight { Gaze }
 import ./temper { Trouble }
 import ./ticks { ticks_per_second }
 
+// A grab takes 0.6 seconds.
 pub const ticks_to_grab = 36
+claim ticks_to_grab * 10 == ticks_per_second * 6
+
 pub const ticks_of_novelty = 5 * ticks_per_second
 
 // When he's this close to a craving, he knows that it's there without looking.
@@ -22,11 +25,18 @@ pub type Toddler {
 }
   // The place that he remembers is the place where the treat really is.
   claim every temptation in @temptations { temptation.at == treat_place(temptation.treat) }
+  claim if @stretch is some(stretch) { 0 < stretch.ticks < ticks_to_grab }
 
 type Stretch { toward: Int, ticks: Int }
 
+// For how many ticks in a row he has been stretching toward the temptation at this position.
+pub spec fn Toddler.ticks_stretched(self, toward: Int) -> Int {
+  if @stretch is some(stretch) and stretch.toward == toward { stretch.ticks } else { 0 }
+}
+
 pub fn Toddler.new() -> Toddler {
   claim every temptation in result.temptations { temptation.ticks_seen == 0 }
+  claim every i: Int { result.ticks_stretched(i) == 0 }
 
   Toddler { temptations: Treat.all.map(treat => Temptation(treat, treat_place(treat))) }
 }
@@ -46,6 +56,11 @@ pub fn Toddler.look(edit self, gaze: Gaze) {
   claim @temptations.size == old @temptations.size
   claim every i, before in old @temptations {
     @temptations[i] == before.after_tick(@watching is none and gaze.sees(before.at, shelves))
+  }
+
+  // Looking about doesn't interrupt a stretch.
+  claim every i, before in old @temptations {
+    @temptations[i].treat == before.treat and @ticks_stretched(i) == (old self).ticks_stretched(i)
   }
 
   @watching = Distraction.all.first_where(it => @novelty_left(it) > 0 and gaze.sees(it.at, shelves))
@@ -74,6 +89,22 @@ pub fn Toddler.reach(edit self, seat: Point) -> Treat? {
     @temptations[i].treat == before.treat and @temptations[i].ticks_seen == before.ticks_seen
   }
 
+  // The stretch toward the one that he reaches for goes on, and every other starts again from
+  // nothing. He gets it just when that stretch is long enough, and feels the same about the rest.
+  claim every i, before in old @temptations {
+    is_chosen = reach_for(old @temptations, seat) == i
+    ticks = if is_chosen { (old self).ticks_stretched(i) + 1 } else { 0 }
+    if ticks == ticks_to_grab {
+      result == before.treat and @temptations[i].feeling == :satisfied and @ticks_stretched(i) == 0
+    } else {
+      @temptations[i] == before
+        and @ticks_stretched(i) == ticks
+        and (not is_chosen or result is none)
+    }
+  }
+
+  claim @has_reached_on_from(old self, seat, result)
+
   earlier = @stretch.take()
   chosen = try reach_for(@temptations, seat)
   ticks = if earlier is some(stretch) and stretch.toward == chosen { stretch.ticks + 1 } else { 1 }
@@ -84,6 +115,26 @@ pub fn Toddler.reach(edit self, seat: Point) -> Treat? {
 
   @temptations[chosen].satisfy()
   @temptations[chosen].treat
+}
+
+// What a tick of reaching does. Either it ends a full stretch toward the treat that he grabbed, or
+// it goes on the strongest craving within reach, and any other stretch is lost.
+pub spec fn Toddler.has_reached_on_from(
+  self,
+  earlier: Toddler,
+  seat: Point,
+  grabbed: Treat?,
+) -> Bool {
+  if grabbed is some(treat) {
+    return @stretch is none and any i, wanted in earlier.temptations {
+      wanted.treat == treat and earlier.ticks_stretched(i) + 1 == ticks_to_grab
+    }
+  }
+
+  every i in 0..@temptations.size {
+    is_chosen = reach_for(@temptations, seat) == i
+    @ticks_stretched(i) == if is_chosen { earlier.ticks_stretched(i) + 1 } else { 0 }
+  }
 }
 
 pub fn Toddler.has_had_a_good_look_at(self, treat: Treat) -> Bool {

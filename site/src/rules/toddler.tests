@@ -56,6 +56,20 @@ test "he grabs a craving once, after an unbroken stretch" {
   expect toddler.cravings().is_empty()
 }
 
+test "switching to a stronger craving starts his stretch again, and so does switching back" {
+  between = Point { x: 1024, y: 312 }
+  var toddler = Toddler()
+  stare(edit toddler, Gaze { eye: between, ahead: treat_place(:lollipop) }, 42)
+  expect stretch(edit toddler, between, 35) == []
+
+  stare(edit toddler, Gaze { eye: between, ahead: treat_place(:gummy_bear) }, 42)
+  expect toddler.cravings().map(it => it.treat) == [:gummy_bear, :lollipop]
+  for treat in [Treat.gummy_bear, :lollipop] {
+    expect stretch(edit toddler, between, 35) == []
+    expect stretch(edit toddler, between, 1) == [treat]
+  }
+}
+
 test "he pines for a craving that's behind him, until it's far away" {
   var toddler = Toddler()
   stare(edit toddler, by_the_cookies, 42)

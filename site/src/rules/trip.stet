@@ -5,7 +5,7 @@ import ./cart { Cart, Steering }
 import ./craving { Temptation, arm_length, reach_for }
 import ./floor_plan { grocery_place, shelves }
 import ./geometry { Point }
-import ./goods { Grocery, Item }
+import ./goods { Grocery, Item, Treat }
 import ./sight { Gaze }
 import ./temper { Mood, Temper, Trouble }
 import ./ticks { ticks_per_second }
@@ -90,6 +90,10 @@ pub fn Trip.reaching_for(self) -> Temptation? {
   @toddler.temptations[try reach_for(@toddler.temptations, @seat())]
 }
 
+spec fn Trip.treat_at(self, position: Int) -> Treat? {
+  if @basket.get(position) is some(:treat(treat)) { treat } else { none }
+}
+
 pub fn Trip.tick(edit self, steering: Steering) {
   // A craving starts or grows only while he can see the treat from where the cart now is.
   claim @toddler.temptations.size == old @toddler.temptations.size
@@ -103,6 +107,14 @@ pub fn Trip.tick(edit self, steering: Steering) {
       @seat().is_within(arm_length, floor_plan.treat_place(treat))
     }
   }
+
+  // He reaches on every tick, whatever he's watching and however the cart is moving.
+  claim old @is_over()
+    or @toddler.has_reached_on_from(old @toddler, @seat(), @treat_at(old @basket.size))
+
+  // Nothing leaves the cart, and no treat gets in but the one that he grabbed.
+  claim every i, item in old @basket { @basket.get(i) == item }
+  claim every i in old @basket.size + 1..@basket.size { @basket[i] is :grocery(_) }
 
   // The cart can't change once its receipt is printed.
   claim if old @is_over() { identical(self, old self) }
@@ -135,6 +147,14 @@ fn Trip.drive(edit self, steering: Steering) -> List<Trouble> {
 fn Trip.is_steady(self) -> Bool { @cart.spin.abs() <= steady_spin }
 
 fn Trip.mind_toddler(edit self, gaze: Gaze) {
+  claim @toddler.has_reached_on_from(old @toddler, gaze.eye, @treat_at(old @basket.size))
+  claim if @treat_at(old @basket.size) is some(treat) {
+    @basket == old @basket + [:treat(treat)]
+      and gaze.eye.is_within(arm_length, floor_plan.treat_place(treat))
+  } else {
+    @basket == old @basket
+  }
+
   @toddler.look(gaze)
   if @toddler.reach(gaze.eye) is some(treat) {
     @basket.push(:treat(treat))
@@ -144,6 +164,9 @@ fn Trip.mind_toddler(edit self, gaze: Gaze) {
 }
 
 fn Trip.run_errand(edit self) {
+  claim every i, item in old @basket { @basket.get(i) == item }
+  claim every i in old @basket.size..@basket.size { @basket[i] is :grocery(_) }
+
   here = @errand_here()
   @errand_ticks = if here == @errand { @errand_ticks + 1 } else { 1 }
   @errand = here

@@ -89,6 +89,20 @@ test "a treat that he can see and reach ends up in the cart, and quiets him" {
   expect trip.basket == [:treat(:cookie)] and trip.temper.upset == 0
 }
 
+test "while he watches the lobsters, he still grabs the lollipop that he remembers" {
+  var trip = trip_for_milk()
+  park(edit trip, 1040.0, 300.0, facing_west)
+  run(edit trip, 42)
+  expect trip.reaching_for() is none
+
+  park(edit trip, 1000.0, 300.0, facing_north)
+  run(edit trip, 35)
+  expect trip.toddler.watching == :lobsters and trip.toddler.in_view == []
+  expect trip.reaching_for()?.treat == :lollipop and trip.basket == []
+  run(edit trip, 1)
+  expect trip.toddler.watching == :lobsters and trip.basket == [:treat(:lollipop)]
+}
+
 test "a treat that he can see but can't reach ends the trip in a meltdown" {
   var trip = trip_for_milk()
   park(edit trip, 825.0, 430.0, facing_west)
