@@ -1,8 +1,12 @@
 // How a treat that the toddler sees becomes one that he wants, and which one he reaches for.
 import ./geometry { Point }
 import ./goods { Treat }
+import ./ticks { ticks_per_second }
 
+// A craving takes 0.7 seconds of looking.
 pub const ticks_to_crave = 42
+claim ticks_to_crave * 10 == ticks_per_second * 7
+
 pub const arm_length = 78
 
 // A look adds this much interest on each tick, and looking away takes off just one, so glimpses add
@@ -26,6 +30,7 @@ pub type Temptation {
   // He craves, and so can grab, only what he has seen for long enough.
   claim @feeling is :curious(_) or @ticks_seen >= ticks_to_crave
   claim if @feeling is :curious(interest) { 0 <= interest <= @ticks_seen * interest_per_look }
+  claim if @feeling is :curious(interest) { interest < full_interest }
   claim if @feeling is :craving(strength) { faintest_craving <= strength <= strongest_craving }
 
 pub fn Temptation.new(treat: Treat, at: Point) -> Temptation {
@@ -49,6 +54,22 @@ pub fn Temptation.after_tick(self, is_seen: Bool) -> Temptation {
 
   // Out of sight, a craving never starts or grows.
   claim is_seen or result.strength() <= @strength()
+
+  // In sight, a craving never weakens.
+  claim not is_seen or result.strength() >= @strength()
+
+  // His interest builds six times as fast as it fades, and becomes a craving just when it's full.
+  claim if @feeling is :curious(interest) {
+    later = if is_seen { interest + 6 } else { max(interest - 1, 0) }
+    if later >= ticks_to_crave * 6 {
+      result.feeling is :craving(_)
+    } else {
+      result.feeling is :curious(now) and now == later
+    }
+  }
+
+  // Only a grab satisfies him, and then he doesn't want that treat again.
+  claim (result.feeling == :satisfied) == (@feeling == :satisfied)
 
   // He never forgets a craving, or where it was.
   claim if @is_craved() { result.is_craved() }

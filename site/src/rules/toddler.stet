@@ -26,6 +26,8 @@ pub type Toddler {
   // The place that he remembers is the place where the treat really is.
   claim every temptation in @temptations { temptation.at == treat_place(temptation.treat) }
   claim if @stretch is some(stretch) { 0 < stretch.ticks < ticks_to_grab }
+  // No distraction holds him for more than five seconds in all.
+  claim every _, ticks in @ticks_watched { ticks <= 5 * ticks_per_second }
 
 type Stretch { toward: Int, ticks: Int }
 
@@ -56,6 +58,17 @@ pub fn Toddler.look(edit self, gaze: Gaze) {
   claim @temptations.size == old @temptations.size
   claim every i, before in old @temptations {
     @temptations[i] == before.after_tick(@watching is none and gaze.sees(before.at, shelves))
+  }
+
+  // He's distracted just when he can see something that's still new, and only that one wears off.
+  claim every distraction: Distraction {
+    novelty = (old self).novelty_left(distraction)
+    is_tempting = novelty > 0 and gaze.sees(distraction.at, shelves)
+    if @watching == distraction {
+      is_tempting and @novelty_left(distraction) == novelty - 1
+    } else {
+      (not is_tempting or @watching is not none) and @novelty_left(distraction) == novelty
+    }
   }
 
   // Looking about doesn't interrupt a stretch.

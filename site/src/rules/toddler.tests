@@ -87,3 +87,37 @@ test "the lobsters keep his eyes off the candy for five seconds, and then never 
   stare(edit toddler, up_the_aisle, 1)
   expect toddler.watching is none and toddler.in_view == [:lollipop, :gummy_bear]
 }
+
+test "each distraction holds him for five seconds in all, however they're split up" {
+  (distraction, y) =
+    each((Distraction.lobsters, 180), (Distraction.chickens, 180), (Distraction.pinwheel, 760))
+  toward = gaze_at(distraction.at, distraction.at.x, y)
+  var toddler = Toddler()
+  for _ in 0..3 {
+    stare(edit toddler, toward, 100)
+    expect toddler.watching == distraction
+    stare(edit toddler, by_the_cookies, 600)
+    expect toddler.watching is none
+  }
+
+  stare(edit toddler, toward, 1)
+  expect toddler.watching is none
+}
+
+test "a distraction behind a shelf doesn't hold him" {
+  var toddler = Toddler()
+  gaze = gaze_at(Distraction.lobsters.at, 840, 330)
+  stare(edit toddler, gaze, 1)
+  expect gaze.sees(Distraction.lobsters.at, []) and toddler.watching is none
+}
+
+test "he doesn't pine while he's distracted" {
+  var toddler = Toddler()
+  toward_the_lobsters = gaze_at(Distraction.lobsters.at, 1040, 300)
+  stare(edit toddler, gaze_at(treat_place(:lollipop), 1040, 300), 42)
+  stare(edit toddler, toward_the_lobsters, 300)
+  expect toddler.longings(toward_the_lobsters.eye) == []
+  stare(edit toddler, toward_the_lobsters, 1)
+  expect toddler.longings(toward_the_lobsters.eye)
+    == [Trouble { cause: :treat(:lollipop), size: 14 }]
+}

@@ -101,6 +101,14 @@ pub fn Trip.tick(edit self, steering: Steering) {
     @cart.gaze().sees(before.at, shelves) or @toddler.temptations[i].is_no_keener_than(before)
   }
 
+  // He does notice each treat that he can see, unless he's watching a distraction. Nothing else
+  // changes how he feels about one, apart from grabbing it.
+  claim old @is_over() or every i, before in old @toddler.temptations {
+    is_seen = @toddler.watching is none and @cart.gaze().sees(before.at, shelves)
+    @toddler.temptations[i] == before.after_tick(is_seen)
+      or @treat_at(old @basket.size) == before.treat
+  }
+
   // A treat gets into the cart only from within arm's length of where the cart now is.
   claim every item in @basket {
     if item is :treat(treat) and not (old @basket).has(item) {
@@ -147,6 +155,12 @@ fn Trip.drive(edit self, steering: Steering) -> List<Trouble> {
 fn Trip.is_steady(self) -> Bool { @cart.spin.abs() <= steady_spin }
 
 fn Trip.mind_toddler(edit self, gaze: Gaze) {
+  claim every i, before in old @toddler.temptations {
+    is_seen = @toddler.watching is none and gaze.sees(before.at, shelves)
+    @toddler.temptations[i] == before.after_tick(is_seen)
+      or @treat_at(old @basket.size) == before.treat
+  }
+
   claim @toddler.has_reached_on_from(old @toddler, gaze.eye, @treat_at(old @basket.size))
   claim if @treat_at(old @basket.size) is some(treat) {
     @basket == old @basket + [:treat(treat)]
