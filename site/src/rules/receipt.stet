@@ -18,8 +18,8 @@ pub type Receipt {
   claim every line in @grabbed { line.item is :treat(_) and line.price == line.item.price() }
   claim @subtotal.units == @purchases.sum(it => it.price.units) + @grabbed.sum(it => it.price.units)
   claim @total.units == @subtotal.units + @tax.units
-  // The tax is never more than half a cent from the exact amount.
-  claim -50 < @tax.units * 100 - @grabbed.sum(it => it.price.units) * tax_percent <= 50
+  // The tax is never more than half a cent from 8% of the treats.
+  claim -50 < @tax.units * 100 - @grabbed.sum(it => it.price.units) * 8 <= 50
 
 pub fn ring_up(cart: [Item]) -> Receipt {
   // Each item is on the receipt just as many times as it's in the cart.

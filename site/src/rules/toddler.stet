@@ -25,6 +25,10 @@ pub type Toddler {
 }
   // The place that he remembers is the place where the treat really is.
   claim every temptation in @temptations { temptation.at == treat_place(temptation.treat) }
+  // Each treat is displayed in just one place.
+  claim every i, one in @temptations {
+    every j, other in @temptations { i == j or one.treat != other.treat }
+  }
   claim if @stretch is some(stretch) { 0 < stretch.ticks < ticks_to_grab }
   // No distraction holds him for more than five seconds in all.
   claim every _, ticks in @ticks_watched { ticks <= 5 * ticks_per_second }
@@ -152,6 +156,12 @@ pub spec fn Toddler.has_reached_on_from(
 
 pub fn Toddler.has_had_a_good_look_at(self, treat: Treat) -> Bool {
   @temptations.any(it => it.treat == treat and it.ticks_seen >= ticks_to_crave)
+}
+
+pub spec fn Toddler.is_done_with(self, treat: Treat) -> Bool {
+  every temptation in @temptations {
+    temptation.treat != treat or temptation.feeling == :satisfied
+  }
 }
 
 // A craving upsets him a lot while he can see it, and a little while he knows that it's near.

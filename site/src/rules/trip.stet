@@ -51,8 +51,18 @@ pub type Trip {
   claim every item in @basket {
     if item is :treat(treat) { @toddler.has_had_a_good_look_at(treat) }
   }
+  // Nobody is charged twice for one thing, or for a grocery that they didn't come for.
+  claim every item: Item { @basket.count(it => it == item) <= 1 }
+  claim every item in @basket {
+    match item {
+      :grocery(grocery) => @list.has(grocery)
+      :treat(treat) => @toddler.is_done_with(treat)
+    }
+  }
 
 pub fn Trip.new(seed: Int, mood: Mood) -> Trip {
+  claim result.basket.is_empty()
+
   Trip { list: shopping_list(seed), temper: Temper(mood) }
 }
 

@@ -61,6 +61,51 @@ test "waiting by a grocery picks it once, if it's on the list" {
   expect trip.basket == [:grocery(:milk)] and trip.still_needed() == []
 }
 
+test "a grocery is picked from the edge of its circle, and not from beyond it" {
+  (y, count) = each((138.0, 1), (139.0, 0))
+  var trip = trip_for_milk()
+  park(edit trip, 1440.0, y, facing_north)
+  run(edit trip, 48)
+  expect trip.basket.size == count
+}
+
+test "time spent by a grocery is lost on leaving it, and doesn't count toward another" {
+  var trip = trip_for([:milk, :eggs], :rested)
+  for x in [1440.0, 1340.0, 1440.0, 1240.0] {
+    park(edit trip, x, 120.0, facing_north)
+    run(edit trip, 47)
+  }
+
+  expect trip.basket == []
+  expect trip.ticks_spent_on(:pick(:eggs)) == 47 and trip.ticks_spent_on(:pick(:milk)) == 0
+  run(edit trip, 1)
+  expect trip.basket == [:grocery(:eggs)] and trip.still_needed() == [:milk]
+}
+
+test "a grab and a pick on the same tick both land in the cart" {
+  var trip = trip_for([:candles], :rested)
+  park(edit trip, 1010.0, 440.0, facing_west)
+  run(edit trip, 29)
+  park(edit trip, 1028.0, 432.0, facing_west)
+  run(edit trip, 47)
+  expect trip.basket == []
+  run(edit trip, 1)
+  expect trip.basket == [:treat(:chocolate), :grocery(:candles)]
+}
+
+test "paying needs a steady cart at the checkout" {
+  var trip = trip_for([], :rested)
+  park(edit trip, 1420.0, 734.0, facing_east)
+  run(edit trip, 150)
+  park(edit trip, 1420.0, 780.0, facing_east)
+  run(edit trip, 150, steering: Steering { twist: 1.0 })
+  park(edit trip, 1420.0, 735.0, facing_east)
+  run(edit trip, 119)
+  expect not trip.is_over()
+  run(edit trip, 1)
+  expect trip.has_paid
+}
+
 test "nothing can be picked during a pirouette, and a third one makes him dizzy" {
   var trip = trip_for_milk()
   park(edit trip, 1440.0, 120.0, facing_north)
