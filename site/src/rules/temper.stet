@@ -34,6 +34,7 @@ pub type Temper {
   pub readonly near_tantrums: List<Outburst> = [],
   pub readonly meltdown: Outburst? = none,
 }
+  claim @boredom >= 0 and @upset >= 0
 
 pub fn Temper.new(mood: Mood) -> Temper { Temper { mood } }
 
@@ -50,6 +51,22 @@ pub fn Temper.brood(edit self, cravings: Size) {
 pub fn Temper.endure(edit self, troubles: [Trouble], is_distracted: Bool, tick: Int) {
   // A distraction buys time.
   claim if is_distracted and troubles.is_empty() and old @boredom > 0 { @boredom < old @boredom }
+  claim if is_distracted and troubles.is_empty() { @fuss() <= old @fuss() }
+
+  // He's on the brink from when his fuss reaches 70% until it's below 50%.
+  claim @is_on_the_brink == (@percent() >= 70 or (old @is_on_the_brink and @percent() >= 50))
+
+  // Each time that he comes to the brink is one near tantrum, and none is ever struck off.
+  claim if @is_on_the_brink and not old @is_on_the_brink {
+    @near_tantrums.last() is some(latest)
+      and latest.tick == tick
+      and @near_tantrums == old @near_tantrums + [latest]
+  } else {
+    @near_tantrums == old @near_tantrums
+  }
+
+  // He melts down when the meter shows 100%, and never before.
+  claim if old @meltdown is none { (@meltdown is not none) == (@percent() == 100) }
 
   if is_distracted {
     @boredom = max(@boredom - fun_of_distraction, 0)

@@ -36,3 +36,27 @@ test "a second of distraction undoes ten seconds of boredom" {
   pass(edit temper, 600, is_distracted: true)
   expect temper.fuss() == 0
 }
+
+test "each mood has its own patience, and its own touchiness" {
+  (mood, seconds, upset) =
+    each((Mood.rested, 238, 1001), (Mood.hungry, 138, 2002), (Mood.overtired, 72, 4004))
+  var bored = Temper(mood), jolted = Temper(mood)
+  pass(edit bored, seconds * ticks_per_second)
+  expect bored.meltdown is none
+  pass(edit bored, ticks_per_second)
+  expect bored.meltdown is not none
+
+  upset_by(edit jolted, :crash, 1000, 0)
+  expect jolted.upset == upset
+}
+
+test "an upset passes faster with a distraction, and not at all while something troubles him" {
+  var temper = Temper(:rested)
+  upset_by(edit temper, :crash, 4999, 0)
+  upset_by(edit temper, :crash, 4999, 1)
+  expect temper.upset == 10_000
+  pass(edit temper, 10)
+  expect temper.upset == 9300
+  pass(edit temper, 10, is_distracted: true)
+  expect temper.upset == 6000
+}

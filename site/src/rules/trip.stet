@@ -134,6 +134,9 @@ pub fn Trip.tick(edit self, steering: Steering) {
   claim every i, item in old @basket { @basket.get(i) == item }
   claim every i in old @basket.size + 1..@basket.size { @basket[i] is :grocery(_) }
 
+  // Every near tantrum stays on record for the receipt.
+  claim every i, outburst in old @temper.near_tantrums { @temper.near_tantrums.get(i) == outburst }
+
   // The cart can't change once its receipt is printed.
   claim if old @is_over() { identical(self, old self) }
 

@@ -177,3 +177,35 @@ test "a craving that he has left far behind still wears his patience down" {
   run(edit trip, 100)
   expect trip.temper.boredom == before + 1600
 }
+
+test "the lobster tank buys time, and he doesn't brood while he watches it" {
+  var trip = trip_for_milk()
+  run(edit trip, 2000)
+  park(edit trip, 825.0, 430.0, facing_west)
+  run(edit trip, 42)
+  before = trip.temper.boredom
+  park(edit trip, 1024.0, 180.0, facing_north)
+  run(edit trip, 300)
+  expect trip.temper.fuss() == before - 21_000
+  run(edit trip, 1)
+  expect trip.temper.fuss() == before - 21_000 + 16
+}
+
+test "the cart drifts further on the spill than beside it" {
+  (y, low, high) = each((700.0, 75.0, 90.0), (780.0, 40.0, 50.0))
+  var trip = trip_for_milk()
+  park(edit trip, 900.0, y, facing_west)
+  trip.cart.velocity = Vector { x: 100.0 }
+  run(edit trip, 60)
+  expect low < trip.cart.position.x - 900.0 < high
+}
+
+test "a meltdown on the last tick of paying still ends the trip unpaid" {
+  // Boredom alone melts him down on tick 4348 when he has skipped his nap.
+  (idle_ticks, has_paid) = each((4227, true), (4228, false))
+  var trip = trip_for([], :overtired)
+  run(edit trip, idle_ticks)
+  park(edit trip, 1420.0, 780.0, facing_east)
+  run(edit trip, 120)
+  expect trip.has_paid == has_paid and (trip.temper.meltdown is none) == has_paid
+}
