@@ -1,4 +1,5 @@
 import ./cart { Steering }
+import ./trip { facing_east, facing_north, facing_west, park, trip_for }
 import ./vector { Vector }
 
 test "a craving, a whimper and a scream are each heard once, and a grab isn't heard at all" {
@@ -11,4 +12,27 @@ test "a craving, a whimper and a scream are each heard once, and a grab isn't he
 
   expect trip.basket == [:treat(:balloon)]
   expect heard == [:craved, :whimpered, :screamed]
+}
+
+fn listen(edit trip: Trip, steering: Steering = Steering {}) -> List<Cue> {
+  var heard = List<Cue>()
+  for _ in 0..400 {
+    before = copy trip
+    trip.tick(steering)
+    heard += cues_between(before, trip)
+  }
+
+  heard
+}
+
+test "a crash, a distraction, a pick and the till are each heard once" {
+  var trip = trip_for([:milk], :rested)
+  park(edit trip, 170.0, 780.0, facing_west)
+  expect listen(edit trip, steering: Steering { push: Vector { x: -1.0 } }) == [:crashed]
+  park(edit trip, 1024.0, 180.0, facing_north)
+  expect listen(edit trip) == [:distracted]
+  park(edit trip, 1440.0, 120.0, facing_north)
+  expect listen(edit trip) == [:picked]
+  park(edit trip, 1420.0, 780.0, facing_east)
+  expect listen(edit trip) == [:paid]
 }

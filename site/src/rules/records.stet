@@ -15,6 +15,17 @@ pub fn Records.best(self, mood: Mood) -> Record? { @bests.first_where(it => it.m
 // Keeps a trip if it has more stars than the best, or as many in less time, and says whether it
 // did.
 pub fn Records.offer(edit self, record: Record) -> Bool {
+  claim result == match old @best(record.mood) {
+    none => true
+    some(best) =>
+      record.stars > best.stars or (record.stars == best.stars and record.ticks < best.ticks)
+  }
+
+  claim if result { @best(record.mood) == record } else { identical(self, old self) }
+
+  // A trip in one mood never costs the player a record in another.
+  claim every kept in old @bests { kept.mood == record.mood or @bests.has(kept) }
+
   if @best(record.mood) is some(best) and (record.stars, best.ticks) <= (best.stars, record.ticks) {
     return false
   }

@@ -11,6 +11,9 @@ pub table Star | label: Str {
 }
 
 pub fn stars_for(trip: Trip) -> List<Star> {
+  // Only a finished trip earns stars, and it always earns one.
+  claim result.is_empty() == not trip.has_paid
+
   Star.all.filter(star => trip.has_paid and deserves(trip, star))
 }
 

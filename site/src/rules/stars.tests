@@ -1,6 +1,7 @@
 import ./autopilot { shop }
 import ./cart { Steering }
 import ./temper { Mood }
+import ./trip { facing_east, park, run, run_until, trip_for }
 import ./vector { Vector }
 
 fn played(seed: Int, mood: Mood, is_careful: Bool) -> Trip {
@@ -40,4 +41,13 @@ test "a craving costs a star, and a second if he grabs it" {
   up_to_the_balloon = Steering { push: Vector { x: 1.0, y: -0.15 } }
   expect stars_for(trip_after(past_the_balloon, 60, 150)) == [:finished, :calm, :thrifty, :quick]
   expect stars_for(trip_after(up_to_the_balloon, 56, 200)) == [:finished, :calm, :quick]
+}
+
+test "a trip of exactly a minute isn't under a minute" {
+  (ticks, is_quick) = each((3599, true), (3600, false))
+  var trip = trip_for([], :rested)
+  run(edit trip, ticks - 120)
+  park(edit trip, 1420.0, 780.0, facing_east)
+  run_until(edit trip, it => it.has_paid)
+  expect trip.ticks == ticks and stars_for(trip).has(:quick) == is_quick
 }
