@@ -48,6 +48,12 @@ test "an abandoned cart goes back to the door, with a new list" {
   expect tab.texts(css(".shopping-list li")) != list
 }
 
+test "on a slow screen, the game slows down rather than skipping ahead" {
+  tab = start_trip(frames_per_second: 2)
+  wait(13s)
+  expect tab.texts(css(".clock")) == ["0:02"]
+}
+
 test "he tires sooner if he skipped his nap" {
   tab = start_trip(mood: "Skipped his nap")
   wait(10s)

@@ -43,3 +43,11 @@ test "the beam starts at the seat and points out of the back" {
   expect points[..2] == [170.0, 790.0]
   for point in points[2..].chunks(2) { expect point[1] > 1000.0 }
 }
+
+test "a browser's shortcut doesn't steer" {
+  tab = start_trip()
+  from = cart_place(tab)
+  tab.key_down(each("ctrl", "alt", "meta"))
+  hold(tab, "d", 400ms)
+  expect cart_place(tab) == from
+}

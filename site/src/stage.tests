@@ -46,6 +46,20 @@ test "a drag that's interrupted by a pause doesn't keep pushing" {
   expect cart_place(tab).x < 200.0
 }
 
+test "a touch that's canceled lets go of the stick and the button" {
+  set_time_limit(120s)
+  tab = start_on_phone()
+  drag(tab, 60.0, 0.0)
+  tab.finger_down("Spin left", 30.0, 30.0, finger: 2)
+  wait(500ms)
+  tab.cancel_touch()
+  wait(1500ms)
+  degrees = cart_degrees(tab)
+  wait(500ms)
+  expect degrees < -150.0 and cart_degrees(tab).is_near(degrees, 1.0)
+  expect tab.count(css(".joystick")) == 0
+}
+
 test "on a phone, the view and the map follow the cart" {
   set_time_limit(120s)
   tab = start_on_phone()

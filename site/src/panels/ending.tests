@@ -1,4 +1,4 @@
-import test_tabs { BrowserTab, css, wait }
+import test_tabs { BrowserTab, becomes_true, css, wait }
 import ../player {
   do_the_shopping, drive_to, facing_south, facing_west, hold, start_trip, steer_until,
 }
@@ -57,4 +57,69 @@ test "a meltdown prints a receipt too, and the same list can be tried again" {
   wait(1500ms)
   expect tab.texts(css(".shopping-list li")) == list and tab.count(css(".basket *")) == 0
   expect tab.texts(css(".fuss, .clock")) == ["Fuss 2%", "0:01"]
+}
+
+fn spin_until(tab: BrowserTab, is_done: fn() -> Bool) {
+  tab.key_down("e")
+  expect becomes_true(30s, is_done)
+  tab.key_up("e")
+}
+
+test "a trip with two grabs and two near tantrums has them all on its receipt" {
+  set_time_limit(480s)
+  tab = start_trip(mood: "Before lunch", frames_per_second: 20)
+  for (x, count) in [(410.0, 1), (780.0, 2)] {
+    drive_to(tab, x, 700.0, facing_west)
+    steer_until(tab, Vector { x, y: 700.0 }, facing_south, () => tab.count(css(".craved")) == count)
+  }
+
+  // The strongest comes first, and he had a long look at the balloon as the cart left it.
+  expect tab.texts(css(".craving")) == ["Balloon", "Soda"] and tab.count(css(".memory")) == 2
+  wait(2s)
+  expect tab.texts(css(".craving")) == ["Soda", "Balloon"]
+  for (x, count) in [(780.0, 1), (410.0, 0)] {
+    steer_until(tab, Vector { x, y: 770.0 }, facing_south, () => tab.count(css(".craved")) == count)
+  }
+
+  steer_until(tab, Vector { x: 360.0, y: 560.0 }, facing_west, () => tab.count(css("del")) == 1)
+  drive_to(tab, 360.0, 720.0, facing_west)
+  drive_to(tab, 170.0, 760.0, facing_west)
+  tab.set_frame_rate(10)
+  spin_until(tab, () => tab.count(css(".alarmed")) == 1)
+  expect becomes_true(30s, () => tab.count(css(".alarmed")) == 0)
+  spin_until(tab, () => tab.is_visible("Meltdown!"))
+
+  expect printed(tab, "Purchases") == ["Apples $4.29"]
+  expect printed(tab, "Secretly grabbed") == ["Soda $1.79", "Balloon $4.99"]
+  expect printed(tab, "Sums") == ["Subtotal $11.07", "Treat tax 8% $0.54", "Total $11.61"]
+  expect printed(tab, "Near tantrums").map(it => it.cut_last(' ').0)
+    == ["One spin too many", "One spin too many"]
+  for picture in [".basket", ".haul"] {
+    expect tab.count(css("{picture} [data-item]")) == 3
+    for name in ["Apples", "Soda", "Balloon"] {
+      expect tab.count(css("{picture} [data-item={name}]")) == 1
+    }
+  }
+
+  expect tab.count(css(".smuggled")) == 2
+  tab.click("New trip")
+  expect tab.is_visible("Start shopping") and tab.count(css(".basket *")) == 0
+}
+
+test "a record is saved for the mood that was played, and leaves the others alone" {
+  set_time_limit(480s)
+  tab = start_trip(mood: "Before lunch", frames_per_second: 20)
+  tab.store(:local, "candy-aisle-records", `{"bests":[{"mood":"rested","stars":5,"ticks":600}]}`)
+  do_the_shopping(tab)
+  expect tab.is_visible("Your best yet in this mood!")
+  best = "{"★".repeat(tab.count(css(".earned")))} {tab.texts(css(".clock"))[0]}"
+
+  // A meltdown afterward is no record, and doesn't cost that one.
+  tab.click("Same list again")
+  tab.set_frame_rate(10)
+  spin_until(tab, () => tab.is_visible("Meltdown!"))
+  expect not tab.is_visible("Your best yet in this mood!")
+  tab.reload()
+  expect tab.texts(css(".moods button"))
+    == ["Just napped ★★★★★ 0:10", "Before lunch {best}", "Skipped his nap"]
 }
