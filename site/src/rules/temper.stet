@@ -41,7 +41,11 @@ pub fn Temper.new(mood: Mood) -> Temper { Temper { mood } }
 pub fn Temper.fuss(self) -> Int { min(@boredom + @upset, meltdown_fuss) }
 pub fn Temper.percent(self) -> Int { @fuss() * 100 / meltdown_fuss }
 
-pub fn Temper.soothe(edit self) { @upset = 0 }
+pub fn Temper.soothe(edit self) {
+  claim identical(self, Temper { ..old self, upset: 0 })
+
+  @upset = 0
+}
 
 // However far away they are, the things that he remembers wear his patience down.
 pub fn Temper.brood(edit self, cravings: Size) {

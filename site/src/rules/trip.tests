@@ -209,3 +209,34 @@ test "a meltdown on the last tick of paying still ends the trip unpaid" {
   run(edit trip, 120)
   expect trip.has_paid == has_paid and (trip.temper.meltdown is none) == has_paid
 }
+
+test "two cravings wear his patience twice as fast, and a grab gives none of it back" {
+  var trip = trip_for_milk()
+  park(edit trip, 1024.0, 370.0, facing_west)
+  run(edit trip, 42)
+  expect trip.toddler.cravings().map(it => it.treat) == [:lollipop, :chocolate]
+  before = trip.temper.boredom
+  park_facing(edit trip, floor_plan.treat_place(:chocolate))
+  run(edit trip, 35)
+  expect trip.temper.boredom == before + 35 * 20
+  run(edit trip, 1)
+  expect trip.basket == [:treat(:chocolate)] and trip.temper.boredom == before + 35 * 20 + 16
+
+  // All that's left of his upset is this tick's pining for the lollipop.
+  expect trip.temper.upset == 42
+}
+
+// This judges by the fixtures and the picture's edges, and not by the obstacles that the cart is
+// given, so it notices one that's left off that list.
+test "the walls and the low fixtures stop the cart, as the shelves do" {
+  (x, y) = each((130.0, 285.0), (480.0, 780.0), (712.0, 170.0), (1420.0, 780.0), (250.0, 700.0))
+  push = Vector.toward(F64(each(0..4)) * pi / 2.0)
+  var trip = trip_for([:milk], :rested)
+  park(edit trip, x, y, facing_west)
+  for _ in 0..180 {
+    trip.tick(Steering { push })
+    seat = trip.seat()
+    expect 20 < seat.x < floor_plan.width - 20 and 20 < seat.y < floor_plan.height - 20
+    expect not floor_plan.fixtures.any(it => it.area.has(seat))
+  }
+}
