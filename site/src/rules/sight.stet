@@ -53,7 +53,6 @@ proof fn further_ahead_than_aside(a: Int, b: Int, x: Int, y: Int) {
   (along, aside) = (a * x + b * y, (a * y - b * x).abs())
   prove (a * a + b * b) * (x * x + y * y) == along * along + aside * aside
   product_grows(aside, aside, along, along)
-  product_grows(along + 1, along + 1, aside, aside)
 }
 
 pub spec fn Gaze.has_in_field(self, target: Point) -> Bool {
