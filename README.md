@@ -32,39 +32,61 @@ been tried only in Chromium.
 ## The rules, and how they're checked
 
 The rules are in site/src/rules, apart from the drawings in scene/ and the screens in panels/. Claims
-are about calls that return. It isn't proved that nothing panics.
+are about calls that return. It isn't proved that nothing panics. The proofs count time in ticks, at
+60 a second, and take his seat and gaze as the cart gives them. They stop before anything is drawn.
 
 **He craves only what he has seen, and shelves block his view.**
+- Proved: he sees a thing just when it's within 340 units and 45 degrees of his gaze, and the line to
+  it touches no shelf. Every fixture is a shelf but the fruit stands, flowers, exhibits and till.
 - Proved: a craving starts or grows only on a tick when he can see that treat, and takes at least
-  0.7 seconds of seeing in all. No treat gets into the cart without that. He never sees behind him,
-  or along a line that touches a shelf. Time alone never makes him forget a craving or its place.
-- Only tested: that he does see what's in plain view and comes to crave it, the width and length of
-  his view, that he faces backward, and that the beam on the screen matches what he sees.
+  0.7 seconds of seeing in all. No treat gets into the cart without that. Unless he's distracted,
+  every such tick builds his interest, which becomes a craving just when it's full. Only a grab ends
+  a craving, and he never forgets its place.
+- Proved: he's distracted just when he can see a distraction that has some of its five seconds left.
+- Only tested: that he faces backward, that every treat is on display where he can see and grab it,
+  and that the shelves, the beam and the rings on the screen match the rules.
 
 **He always reaches for the strongest craving within arm's length.**
-- Proved: if any craving is within arm's length, he reaches for one that is, and none there is
-  stronger. He grabs only what he's reaching for.
-- Only tested: that a grab takes 0.6 seconds, that a tie goes to the first treat in the catalog, and
-  that his arm is drawn toward the treat.
+- Proved: if any craving is within 78 units, he reaches for one that is, and none there is stronger.
+  He does so on every tick of a trip, even while he's distracted or spinning.
+- Proved: he grabs a treat, and it goes into the cart, just when he has reached for that same one for
+  0.6 seconds without a break. Switching to another starts the count again.
+- Only tested: how fast a craving grows and fades, that a tie goes to the first treat in the catalog,
+  and that his arm is drawn toward the treat.
 
 **The receipt matches the cart item for item, and adds up to the cent.**
 - Proved: each item is on the receipt as often as it's in the cart, at its shelf price, with
   groceries as purchases and treats as grabbed. The lines add up to the subtotal, the tax is 8% of
-  the treats to the nearest cent, and the total is their sum. The checkout can't be passed with
-  anything missing, and the cart doesn't change once the trip is over.
-- Only tested: that the page prints those figures, and the receipt's list of near tantrums.
+  the treats to the nearest cent, and the total is their sum.
+- Proved: nothing leaves the cart or is in it twice, and its groceries are all from the list. The
+  checkout can't be passed with anything missing, and the cart doesn't change once the trip is over.
+- Only tested: the prices themselves, when a grocery is picked or the till is paid, and the printing.
+  Tests read back every printed row for generated carts, for one of everything in the store, and for
+  a trip with a near tantrum of each kind.
 
-The cart's motion, the fuss, the stars, the records and the controls are tested. An autopilot
-finishes generated lists in every mood, and a page test plays a whole trip by the keys. Tests play
-a sound and check when some are due, but nobody has listened to them.
+**His fuss, the stars and the records.**
+- Proved, of the step that weighs his troubles: it notes one near tantrum when his fuss reaches 70%,
+  and no more until that has been below 50%. He melts down just at 100%. With no troubles, a
+  distraction eases his boredom and never raises his fuss. No tick strikes a near tantrum off.
+- Proved: a trip earns stars just when it's paid for. A record is replaced just by more stars, or as
+  many in less time, and never by a trip in another mood.
+- Only tested: that each tick hands that step the right troubles, how much each adds, which one is
+  blamed, which stars are earned, and that the page saves the record.
+
+The cart's motion, the clock, his face and the controls are only tested. An autopilot finishes
+generated lists in every mood, and page tests play whole trips by the keys. Tests play one sound and
+check when each is due, but nobody has listened to them. Saved records are checked at run time, as
+they're read, and are ignored if they're damaged.
 
 ## Choices where the brief is silent
 
 - Tall shelves block his view. He sees over the fruit stands, the flowers, the exhibits and the
   till, and round his parent.
 - Glimpses add up, and his interest fades six times more slowly than it builds.
+- Shelves block his eyes but not his arm, so he can reach round a corner for what he remembers.
 - He grabs each treat once at most, and doesn't want it again.
 - A second near tantrum counts only after his fuss has dropped below 50%.
+- A meltdown on the very tick that paying would finish leaves the trip unfinished.
 - Leaving the tab or the window pauses the trip, and a reload abandons it.
 
 ## Stet's parts
