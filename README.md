@@ -36,13 +36,15 @@ are about calls that return. It isn't proved that nothing panics. The proofs cou
 60 a second, and take his seat and gaze as the cart gives them. They stop before anything is drawn.
 
 **He craves only what he has seen, and shelves block his view.**
-- Proved: he sees a thing just when it's within 340 units and 45 degrees of his gaze, and the line to
-  it touches no shelf. Every fixture is a shelf but the fruit stands, flowers, exhibits and till.
+- Proved: he can see a thing just when it's within 340 units and 45 degrees of his gaze, and the
+  line to it touches no shelf. Every fixture counts as a shelf, apart from the fruit stands, the
+  flowers, the exhibits and the till.
 - Proved: a craving starts or grows only on a tick when he can see that treat, and takes at least
   0.7 seconds of seeing in all. No treat gets into the cart without that. Unless he's distracted,
   every such tick builds his interest, which becomes a craving just when it's full. Only a grab ends
   a craving, and he never forgets its place.
-- Proved: he's distracted just when he can see a distraction that has some of its five seconds left.
+- Proved, of each look that he takes: he's distracted just when he can see a distraction that has
+  some of its five seconds left.
 - Only tested: that he faces backward, that every treat is on display where he can see and grab it,
   and that the shelves, the beam and the rings on the screen match the rules.
 
