@@ -27,6 +27,14 @@ test "a pause stops the clock, and the same key starts it again" {
   expect not tab.is_visible("Deep breaths") and tab.texts(css(".clock")) == ["0:02"]
 }
 
+test "holding Escape down pauses the trip, and leaves it paused" {
+  tab = start_trip()
+  tab.key_down("escape")
+  tab.key_repeat("escape")
+  wait(2s)
+  expect tab.is_visible("Deep breaths") and tab.texts(css(".clock")) == ["0:00"]
+}
+
 test "leaving the tab pauses the trip, and lets go of the keys" {
   tab = start_trip()
   tab.key_down("up")
