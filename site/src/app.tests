@@ -1,4 +1,4 @@
-import test_tabs { css, open_tab, wait }
+import test_tabs { BrowserTab, becomes_true, css, open_tab, wait }
 import ./player { cart_place, hold, start_trip }
 
 with test_tabs
@@ -33,6 +33,38 @@ test "holding Escape down pauses the trip, and leaves it paused" {
   tab.key_repeat("escape")
   wait(2s)
   expect tab.is_visible("Deep breaths") and tab.texts(css(".clock")) == ["0:00"]
+}
+
+type Screen = welcome | store | pause | scream | receipt
+
+fn open_at(screen: Screen) -> BrowserTab {
+  tab = start_trip(mood: "Skipped his nap", frames_per_second: 10)
+  if screen is :pause | :welcome { tab.click("Pause") }
+  if screen == :welcome { tab.click("Abandon the cart") }
+  if screen is :scream | :receipt {
+    tab.key_down("e")
+    expect becomes_true(30s, () => tab.is_visible("WAAAAAH!"))
+    tab.key_up("e")
+  }
+
+  if screen == :receipt { expect becomes_true(3s, () => tab.is_visible("Meltdown!")) }
+  tab
+}
+
+fn dialog_titles(tab: BrowserTab) -> List<Text> { tab.texts(css("dialog :is(h1, h2)")) }
+
+// The wait lets the receipt appear under a key that went down during the scream.
+test "however long a key is held, it never closes or opens a second screen" {
+  set_time_limit(120s)
+  tab = open_at(each(Screen.all))
+  key = each("escape", "p", "enter", "space")
+  tab.key_down(key)
+  wait(2s)
+  titles = dialog_titles(tab)
+  for _ in 0..3 {
+    tab.key_repeat(key)
+    expect dialog_titles(tab) == titles
+  }
 }
 
 test "leaving the tab pauses the trip, and lets go of the keys" {
