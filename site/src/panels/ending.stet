@@ -1,10 +1,10 @@
 // The end of a trip: the verdict, the stars and the receipt.
 import icons { Icon }
-import widgets/dialog
 import ../game
 import ../rules/stars { Star, stars_for }
 import ../scene/goods_art { ItemIcon }
 import ./face { Face }
+import ./modal { Modal }
 import ./printout { Printout }
 
 table verdict(stars: Int) -> Str {
@@ -18,7 +18,7 @@ table verdict(stars: Int) -> Str {
 pub view Ending() {
   live earned = stars_for(game.trip)
 
-  <dialog.AlertDialog class="ending" aria-label="The end of the trip" on.close={game.new_trip()}>
+  <Modal class="ending" aria-label="The end of the trip" on.close={game.new_trip()}>
     <div class="poster" tabindex="-1" autofocus>
       <Face expression={game.face} fuss={game.fuss}/>
       <h2>{verdict(@earned.size)}</h2>
@@ -46,5 +46,5 @@ pub view Ending() {
       </div>
     </div>
     <Printout trip={game.trip}/>
-  </dialog.AlertDialog>
+  </Modal>
 }

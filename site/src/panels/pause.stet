@@ -1,9 +1,9 @@
-import widgets/dialog
 import ../game
+import ./modal { Modal }
 import ./welcome { ControlsHelp }
 
 pub view Pause() {
-  <dialog.AlertDialog
+  <Modal
     class="poster"
     aria-label="Paused"
     on.close={game.resume()}
@@ -15,5 +15,5 @@ pub view Pause() {
       <button class="primary" autofocus on.click={game.resume()}>"Keep shopping"</button>
       <button on.click={game.new_trip()}>"Abandon the cart"</button>
     </div>
-  </dialog.AlertDialog>
+  </Modal>
 }

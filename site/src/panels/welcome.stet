@@ -1,5 +1,4 @@
 // The first screen, which explains the game.
-import widgets/dialog
 import ../game
 import ../rules/expression { Expression }
 import ../rules/temper { Mood }
@@ -9,9 +8,10 @@ import ../scene/exhibits { Lobster }
 import ../scene/family { FamilyArt }
 import ../scene/goods_art { ItemArt }
 import ./face { Face }
+import ./modal { Modal }
 
 pub view Welcome() {
-  <dialog.AlertDialog
+  <Modal
     class="poster welcome"
     aria-label="Past the Candy Aisle"
     on.close={game.start()}
@@ -34,7 +34,7 @@ pub view Welcome() {
       }
     </div>
     <button class="primary big" autofocus on.click={game.start()}>"Start shopping"</button>
-  </dialog.AlertDialog>
+  </Modal>
 }
 
 table mood_face(mood: Mood) -> Expression {
