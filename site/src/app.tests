@@ -35,6 +35,13 @@ test "holding Escape down pauses the trip, and leaves it paused" {
   expect tab.is_visible("Deep breaths") and tab.texts(css(".clock")) == ["0:00"]
 }
 
+test "asking the browser to print doesn't end a pause" {
+  tab = start_trip()
+  tab.press("p")
+  tab.press("ctrl+p")
+  expect tab.is_visible("Deep breaths")
+}
+
 type Screen = welcome | store | pause | scream | receipt
 
 fn open_at(screen: Screen) -> BrowserTab {
