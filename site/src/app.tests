@@ -74,6 +74,18 @@ test "however long a key is held, it never closes or opens a second screen" {
   }
 }
 
+test "no letter's shortcut in the browser closes or opens a screen" {
+  set_time_limit(120s)
+  tab = open_at(each(Screen.welcome, Screen.store, Screen.pause, Screen.receipt))
+  titles = dialog_titles(tab)
+  for modifier in ["ctrl", "alt", "meta"] {
+    for letter in "abcdefghijklmnopqrstuvwxyz".chars {
+      tab.press("{modifier}+{letter}")
+      expect dialog_titles(tab) == titles
+    }
+  }
+}
+
 test "leaving the tab pauses the trip, and lets go of the keys" {
   tab = start_trip()
   tab.key_down("up")
