@@ -8,8 +8,8 @@ import ./panels/welcome { Welcome }
 import ./stage { Stage }
 
 fn press_key(event: KeyEvent) {
-  if game.phase != :shopping or event.ctrl or event.meta or event.alt { return }
-  if event.code is "KeyP" | "Escape" and not event.repeat {
+  if game.phase != :shopping { return }
+  if controls.is_pause_key(event) {
     // Otherwise this same Escape would close the dialog that it opens.
     event.prevent_default()
     game.pause()

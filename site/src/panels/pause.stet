@@ -1,3 +1,4 @@
+import ../controls
 import ../game
 import ./modal { Modal }
 import ./welcome { ControlsHelp }
@@ -7,7 +8,7 @@ pub view Pause() {
     class="poster"
     aria-label="Paused"
     on.close={game.resume()}
-    on.keydown={if event.code == "KeyP" and not event.repeat { game.resume() }}
+    on.keydown={if controls.is_pause_key(event) { game.resume() }}
   >
     <h2>"Deep breaths"</h2>
     <ControlsHelp/>
