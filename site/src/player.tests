@@ -1,5 +1,5 @@
 // Helpers that play the game as a person does: by the keys, and by what's drawn.
-import test_tabs { BrowserTab, css, open_tab, wait }
+import test_tabs { BrowserTab, css, open_blank_tab, open_tab, wait }
 import ./rules/autopilot { route }
 import ./rules/goods { Grocery }
 import ./rules/vector { Vector }
@@ -11,6 +11,16 @@ pub fn start_trip(mood: Str = "Just napped", frames_per_second: Int = 60) -> Bro
   tab.store(:local, "candy-aisle-muted", "true")
   tab.click(mood)
   tab.click("Start shopping")
+  tab
+}
+
+pub fn start_on_phone() -> BrowserTab {
+  tab = open_blank_tab()
+  tab.add_touch_screen()
+  tab.resize(390, 780)
+  tab.visit("/")
+  tab.set_frame_rate(10)
+  tab.tap("Start shopping")
   tab
 }
 

@@ -1,17 +1,7 @@
-import test_tabs { BrowserTab, css, open_blank_tab, wait }
-import ./player { cart_degrees, cart_place, numbers }
+import test_tabs { BrowserTab, css, wait }
+import ./player { cart_degrees, cart_place, numbers, start_on_phone }
 
 with test_tabs
-
-fn start_on_phone() -> BrowserTab {
-  tab = open_blank_tab()
-  tab.add_touch_screen()
-  tab.resize(390, 780)
-  tab.visit("/")
-  tab.set_frame_rate(10)
-  tab.tap("Start shopping")
-  tab
-}
 
 fn drag(tab: BrowserTab, dx: F64, dy: F64) {
   tab.finger_down(css(".touchpad"), 100.0, 300.0)

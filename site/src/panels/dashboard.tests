@@ -1,5 +1,5 @@
 import test_tabs { css, wait }
-import ../player { drive_to, facing_south, facing_west, start_trip, steer_until }
+import ../player { drive_to, facing_south, facing_west, start_on_phone, start_trip, steer_until }
 import ../rules/vector { Vector }
 
 with test_tabs
@@ -34,4 +34,12 @@ test "he wonders, then demands, and then acts innocent" {
   expect tab.texts(css(".craving")) == ["Balloon"]
   steer_until(tab, Vector { x: 410.0, y: 765.0 }, facing_south, () => tab.is_visible("La la la…"))
   expect tab.is_visible("No cravings")
+}
+
+test "on a small phone that's held sideways, the fuss meter's figure isn't cut off" {
+  set_time_limit(120s)
+  tab = start_on_phone()
+  tab.resize(667, 375)
+  wait(25s)
+  expect tab.texts(css(".fuss")) == ["Fuss 10%"] and not tab.overflows_horizontally(css(".fuss"))
 }
