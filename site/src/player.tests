@@ -24,6 +24,15 @@ pub fn start_on_phone() -> BrowserTab {
   tab
 }
 
+// Phones and tablets, each held both ways, with sizes on both sides of the style sheets' breaks.
+pub fn screen_sizes() -> List<(Int, Int)> {
+  upright: List<(Int, Int)> = [
+    (320, 568), (360, 620), (375, 667), (390, 780), (430, 932), (621, 900), (768, 1040),
+    (800, 1041), (1041, 1366),
+  ]
+  upright + upright.map(it => (it.1, it.0))
+}
+
 pub fn hold(tab: BrowserTab, key: Str, time: Duration) {
   tab.key_down(key)
   wait(time)

@@ -1,5 +1,7 @@
-import test_tabs { css, wait }
-import ../player { drive_to, facing_south, facing_west, start_on_phone, start_trip, steer_until }
+import test_tabs { BrowserTab, becomes_true, css, wait }
+import ../player {
+  drive_to, facing_south, facing_west, hold, screen_sizes, start_on_phone, start_trip, steer_until,
+}
 import ../rules/vector { Vector }
 
 with test_tabs
@@ -42,4 +44,24 @@ test "on a small phone that's held sideways, the fuss meter's figure isn't cut o
   tab.resize(667, 375)
   wait(25s)
   expect tab.texts(css(".fuss")) == ["Fuss 10%"] and not tab.overflows_horizontally(css(".fuss"))
+}
+
+fn fits(tab: BrowserTab, width: Int, height: Int) -> Bool {
+  tab.resize(width, height)
+  boxes = tab.bounding_boxes(css(".dashboard :is(.face, .fuss, .cravings, ul, .clock, button)"))
+  boxes.all(box => boxes.count(other => other.overlaps(box)) == 1)
+    and not tab.overflows_horizontally(css(".dashboard, .fuss, .cravings, .shopping-list"))
+}
+
+test "on any screen, nothing on the dashboard is cut off or covers anything else" {
+  set_time_limit(120s)
+  tab = start_on_phone()
+
+  // A meltdown gives the meter its widest figure, and by the west wall he can see no treats.
+  hold(tab, "left", 500ms)
+  wait(1s)
+  tab.key_down("e")
+  expect becomes_true(60s, () => tab.is_visible("Meltdown!"))
+  expect tab.texts(css(".fuss, .cravings")) == ["Fuss 100%", "No cravings"]
+  expect screen_sizes().filter(((width, height)) => not fits(tab, width, height)) == []
 }
