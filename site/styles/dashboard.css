@@ -1,8 +1,9 @@
 /* The bar above the store. */
 
+/* If there's too little room, it's the shopping list that shrinks. */
 .dashboard {
   display: grid;
-  grid-template-columns: minmax(0, 1fr) auto minmax(0, 1fr);
+  grid-template-columns: minmax(min-content, 1fr) auto minmax(min-content, 1fr);
   align-items: center;
   gap: 4px 20px;
   padding: 6px 16px;
@@ -10,7 +11,7 @@
 
 .toddler {
   display: grid;
-  grid-template-columns: min-content minmax(0, 240px);
+  grid-template-columns: min-content minmax(7.25em, 240px);
   align-items: center;
   gap: 2px 10px;
 }
@@ -117,4 +118,10 @@
 
   .shopping-list .item-icon { width: 100%; }
   .clock { font-size: 18px; }
+}
+
+@media (max-width: 374px) {
+  .toddler { column-gap: 6px; font-size: 13px; }
+  .toddler .face { width: 40px; }
+  .corner { gap: 4px; }
 }
