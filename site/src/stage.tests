@@ -1,5 +1,6 @@
 import test_tabs { BrowserTab, css, wait }
-import ./player { cart_degrees, cart_place, numbers, start_on_phone }
+import ./player { cart_degrees, cart_place, hold, numbers, start_on_phone }
+import ./rules/floor_plan
 
 with test_tabs
 
@@ -72,4 +73,16 @@ test "dragging the mouse slides the cart" {
   tab.pointer_up()
   expect cart_place(tab).x == 170.0 and cart_place(tab).y < 700.0
   expect tab.count(css(".joystick")) == 0
+}
+
+test "on a phone that's held sideways, the spin buttons don't cover the cart at the checkout" {
+  set_time_limit(120s)
+  tab = start_on_phone()
+  tab.resize(667, 375)
+  hold(tab, "up", 100ms)
+  hold(tab, "right", 4800ms)
+  wait(2s)
+  expect floor_plan.checkout.has(cart_place(tab).rounded())
+  cart = tab.bounding_box(css(".family"))
+  expect not tab.bounding_boxes(css(".spinners button")).any(it => it.overlaps(cart))
 }
