@@ -1,6 +1,7 @@
 import test_tabs { BrowserTab, css, wait }
-import ./player { cart_degrees, cart_place, hold, numbers, start_on_phone }
+import ./player { cart_degrees, cart_place, hold, numbers, screen_sizes, start_on_phone }
 import ./rules/floor_plan
+import ./rules/geometry { Point }
 
 with test_tabs
 
@@ -85,4 +86,33 @@ test "on a phone that's held sideways, the spin buttons don't cover the cart at 
   expect floor_plan.checkout.has(cart_place(tab).rounded())
   cart = tab.bounding_box(css(".family"))
   expect not tab.bounding_boxes(css(".spinners button")).any(it => it.overlaps(cart))
+}
+
+fn shows_the_toddler(tab: BrowserTab, width: Int, height: Int) -> Bool {
+  tab.resize(width, height)
+  (head, stage) = (tab.bounding_box(css(".family .head")), tab.bounding_box(css(".stage")))
+  stage.x <= head.x <= stage.x + stage.width - head.width
+    and stage.y <= head.y <= stage.y + stage.height - head.height
+    and not tab.bounding_boxes(css(".spinners button, .minimap")).any(it => it.overlaps(head))
+}
+
+test "on any screen, the toddler is in sight and uncovered all the way round the store" {
+  set_time_limit(240s)
+  tab = start_on_phone()
+
+  // Each leg has a key, how long it's held, and roughly where the cart then comes to rest.
+  for (key, time, x, y) in [
+    ("up", 100ms, 170, 760),
+    ("right", 1600ms, 590, 760),
+    ("right", 3200ms, 1440, 760),
+    ("up", 2200ms, 1440, 180),
+    ("left", 2400ms, 810, 180),
+    ("left", 2600ms, 130, 180),
+  ] {
+    hold(tab, key, time)
+    wait(2s)
+    expect cart_place(tab).rounded().is_within(40, Point { x, y })
+    expect screen_sizes().filter(((width, height)) => not shows_the_toddler(tab, width, height))
+      == []
+  }
 }

@@ -64,7 +64,7 @@ view Parent() {
 
 view Child() {
   <ellipse fill="#ffd23f" cx="2" rx="9" ry="17"/>
-  <circle class="skin" r="12"/>
+  <circle class="skin head" r="12"/>
   <path fill="#b5622d" d="M1-12A12 12 0 0 1 1 12Q6 5 0 0Q6-5 1-12Z"/>
   <path stroke-width="3.5" d="M-6-4.5h0M-6 4.5h0"/>
 }
