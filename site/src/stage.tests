@@ -104,10 +104,11 @@ test "on any screen, the toddler is in sight and uncovered all the way round the
   for (key, time, x, y) in [
     ("up", 100ms, 170, 760),
     ("right", 1600ms, 590, 760),
-    ("right", 3200ms, 1440, 760),
-    ("up", 2200ms, 1440, 180),
-    ("left", 2400ms, 810, 180),
-    ("left", 2600ms, 130, 180),
+    ("right", 3300ms, 1460, 760),
+    ("q", 400ms, 1460, 760),
+    ("up", 2300ms, 1460, 160),
+    ("left", 2400ms, 830, 160),
+    ("left", 2600ms, 140, 160),
   ] {
     hold(tab, key, time)
     wait(2s)

@@ -20,12 +20,14 @@
 @property --across { syntax: "<number>"; inherits: false; initial-value: 0; }
 @property --down { syntax: "<number>"; inherits: false; initial-value: 0; }
 
-/* The store is centered if it fits. If it doesn't, it slides to keep the cart in the middle. */
+/* The store is centered if it fits. If it doesn't, it slides to keep the cart in the middle. Its
+   front wall stops above any spin buttons, which would otherwise cover the checkout. */
 .world {
-  --width: max(min(100cqw, 100cqh * 16 / 9), 940px);
+  --room-y: calc(100cqh - var(--spinners-height, 0px));
+  --width: max(min(100cqw, var(--room-y) * 16 / 9), 940px);
   --height: calc(var(--width) * 9 / 16);
   --spare-x: calc(100cqw - var(--width));
-  --spare-y: calc(100cqh - var(--height));
+  --spare-y: calc(var(--room-y) - var(--height));
 
   position: absolute;
   width: var(--width);
@@ -53,7 +55,7 @@
 .minimap .goal { fill: var(--leaf); }
 .minimap .you { fill: var(--sun); stroke: var(--ink); stroke-width: 20; }
 
-@media (max-width: 900px), (max-height: 560px) {
+@media (max-width: 900px), (max-height: 560px), (any-pointer: coarse) and (max-height: 644px) {
   .minimap { display: block; }
 }
 
@@ -74,6 +76,7 @@
 .poster .touch-help { display: none; }
 
 @media (any-pointer: coarse) {
+  .stage { --spinners-height: 84px; }
   .spinners { display: flex; }
 }
 
