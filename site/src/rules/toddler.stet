@@ -44,6 +44,10 @@ pub fn Toddler.new() -> Toddler {
   claim every temptation in result.temptations { temptation.ticks_seen == 0 }
   claim every i: Int { result.ticks_stretched(i) == 0 }
 
+  // Every treat can tempt him, and every distraction has five seconds to give.
+  claim every treat: Treat { result.temptations.any(it => it.treat == treat) }
+  claim every distraction: Distraction { result.novelty_left(distraction) == 5 * ticks_per_second }
+
   Toddler { temptations: Treat.all.map(treat => Temptation(treat, treat_place(treat))) }
 }
 
@@ -64,16 +68,7 @@ pub fn Toddler.look(edit self, gaze: Gaze) {
     @temptations[i] == before.after_tick(@watching is none and gaze.sees(before.at, shelves))
   }
 
-  // He's distracted just when he can see something that's still new, and only that one wears off.
-  claim every distraction: Distraction {
-    novelty = (old self).novelty_left(distraction)
-    is_tempting = novelty > 0 and gaze.sees(distraction.at, shelves)
-    if @watching == distraction {
-      is_tempting and @novelty_left(distraction) == novelty - 1
-    } else {
-      (not is_tempting or @watching is not none) and @novelty_left(distraction) == novelty
-    }
-  }
+  claim @has_watched_on_from(old self, gaze)
 
   // Looking about doesn't interrupt a stretch.
   claim every i, before in old @temptations {
@@ -88,6 +83,19 @@ pub fn Toddler.look(edit self, gaze: Gaze) {
     is_seen = @watching is none and gaze.sees(temptation.at, shelves)
     if is_seen { @in_view.push(temptation.treat) }
     temptation = temptation.after_tick(is_seen)
+  }
+}
+
+// He's distracted just when he can see something that's still new, and only that one wears off.
+pub spec fn Toddler.has_watched_on_from(self, earlier: Toddler, gaze: Gaze) -> Bool {
+  every distraction: Distraction {
+    novelty = earlier.novelty_left(distraction)
+    is_tempting = novelty > 0 and gaze.sees(distraction.at, shelves)
+    if @watching == distraction {
+      is_tempting and @novelty_left(distraction) == novelty - 1
+    } else {
+      (not is_tempting or @watching is not none) and @novelty_left(distraction) == novelty
+    }
   }
 }
 

@@ -61,7 +61,7 @@ pub type Trip {
   }
 
 pub fn Trip.new(seed: Int, mood: Mood) -> Trip {
-  claim result.basket.is_empty()
+  claim result.basket.is_empty() and result.toddler == Toddler()
 
   Trip { list: shopping_list(seed), temper: Temper(mood) }
 }
@@ -119,6 +119,9 @@ pub fn Trip.tick(edit self, steering: Steering) {
       or @treat_at(old @basket.size) == before.treat
   }
 
+  // Nothing but his own eyes distracts him, and nothing makes a distraction new again.
+  claim old @is_over() or @toddler.has_watched_on_from(old @toddler, @cart.gaze())
+
   // A treat gets into the cart only from within arm's length of where the cart now is.
   claim every item in @basket {
     if item is :treat(treat) and not (old @basket).has(item) {
@@ -174,6 +177,7 @@ fn Trip.mind_toddler(edit self, gaze: Gaze) {
       or @treat_at(old @basket.size) == before.treat
   }
 
+  claim @toddler.has_watched_on_from(old @toddler, gaze)
   claim @toddler.has_reached_on_from(old @toddler, gaze.eye, @treat_at(old @basket.size))
   claim if @treat_at(old @basket.size) is some(treat) {
     @basket == old @basket + [:treat(treat)]

@@ -191,6 +191,16 @@ test "the lobster tank buys time, and he doesn't brood while he watches it" {
   expect trip.temper.fuss() == before - 21_000 + 16
 }
 
+test "a distraction that has worn off stays stale after a grab" {
+  var trip = trip_for([:milk], :rested)
+  park(edit trip, 1024.0, 180.0, facing_north)
+  run(edit trip, 300)
+  fetch(edit trip, :treat(:cookie))
+  park(edit trip, 1024.0, 180.0, facing_north)
+  run(edit trip, 1)
+  expect trip.toddler.watching is none
+}
+
 test "the cart drifts further on the spill than beside it" {
   (y, low, high) = each((700.0, 75.0, 90.0), (780.0, 40.0, 50.0))
   var trip = trip_for_milk()
