@@ -137,11 +137,25 @@ pub fn Trip.tick(edit self, steering: Steering) {
   claim every i, item in old @basket { @basket.get(i) == item }
   claim every i in old @basket.size + 1..@basket.size { @basket[i] is :grocery(_) }
 
+  // The list never changes, a grocery is picked only in its circle, and paying is done at the till.
+  claim @list == old @list
+  claim every grocery: Grocery {
+    if @basket.has(:grocery(grocery)) and not (old @basket).has(:grocery(grocery)) {
+      @seat().is_within(picking_range, grocery_place(grocery))
+    }
+  }
+
+  claim if @has_paid and not old @has_paid { floor_plan.checkout.has(@seat()) }
+
   // Every near tantrum stays on record for the receipt.
   claim every i, outburst in old @temper.near_tantrums { @temper.near_tantrums.get(i) == outburst }
 
-  // The cart can't change once its receipt is printed.
-  claim if old @is_over() { identical(self, old self) }
+  // The cart can't change once it's paid for or he has melted down. Until then, the clock runs.
+  claim if old @has_paid or old @temper.meltdown is not none {
+    identical(self, old self)
+  } else {
+    @ticks == old @ticks + 1
+  }
 
   if @is_over() { return }
   @ticks += 1
