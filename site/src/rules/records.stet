@@ -10,7 +10,12 @@ pub Record is Json
 pub data Records { bests: List<Record> = [] }
 pub Records is Json
 
-pub fn Records.best(self, mood: Mood) -> Record? { @bests.first_where(it => it.mood == mood) }
+pub fn Records.best(self, mood: Mood) -> Record? {
+  claim (result is none) == not @bests.any(it => it.mood == mood)
+  claim if result is some(best) { best.mood == mood and @bests.has(best) }
+
+  @bests.first_where(it => it.mood == mood)
+}
 
 // Keeps a trip if it has more stars than the best, or as many in less time, and says whether it
 // did.

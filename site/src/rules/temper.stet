@@ -35,11 +35,18 @@ pub type Temper {
   pub readonly meltdown: Outburst? = none,
 }
   claim @boredom >= 0 and @upset >= 0
+  claim if @is_on_the_brink { not @near_tantrums.is_empty() }
 
 pub fn Temper.new(mood: Mood) -> Temper { Temper { mood } }
 
 pub fn Temper.fuss(self) -> Int { min(@boredom + @upset, meltdown_fuss) }
-pub fn Temper.percent(self) -> Int { @fuss() * 100 / meltdown_fuss }
+
+pub fn Temper.percent(self) -> Int {
+  // The claims about tantrums all rest on this one, so it uses no helper and no constant.
+  claim result == min((@boredom + @upset) / 1000, 100)
+
+  @fuss() * 100 / meltdown_fuss
+}
 
 pub fn Temper.soothe(edit self) {
   claim identical(self, Temper { ..old self, upset: 0 })

@@ -147,6 +147,10 @@ pub fn Trip.tick(edit self, steering: Steering) {
 
   claim if @has_paid and not old @has_paid { floor_plan.checkout.has(@seat()) }
 
+  // His fuss can't reach 70% with no near tantrum on the receipt, or 100% with no meltdown.
+  claim old @is_over() or @temper.percent() < 70 or not @temper.near_tantrums.is_empty()
+  claim old @is_over() or (@temper.meltdown is not none) == (@temper.percent() == 100)
+
   // Every near tantrum stays on record for the receipt.
   claim every i, outburst in old @temper.near_tantrums { @temper.near_tantrums.get(i) == outburst }
 
