@@ -250,3 +250,26 @@ test "the walls and the low fixtures stop the cart, as the shelves do" {
     expect not floor_plan.fixtures.any(it => it.area.has(seat))
   }
 }
+
+test "wild driving from anywhere keeps the cart on the floor, and the trip comes to an end" (
+  seed: Int,
+  mood: Mood,
+  start: Grocery,
+) {
+  set_time_limit(120s)
+  var trip = Trip(seed, mood), rng = random.new(seed)
+  park_facing(edit trip, grocery_place(start))
+  while not trip.is_over() {
+    push = Vector { x: F64(rng.below(3) - 1), y: F64(rng.below(3) - 1) }
+    steering = Steering { push, twist: F64(rng.below(3) - 1) }
+    for _ in 0..rng.below(90) {
+      trip.tick(steering)
+      seat = trip.seat()
+      expect 20 < seat.x < floor_plan.width - 20 and 20 < seat.y < floor_plan.height - 20
+      expect not floor_plan.fixtures.any(it => it.area.has(seat))
+    }
+
+    // His patience is four minutes at most, and the distractions together buy under three more.
+    expect trip.ticks < 7 * 60 * ticks_per_second
+  }
+}
