@@ -10,6 +10,20 @@ been tried only in Chromium.
     stet test           # runs the tests
     stet prove          # proves the claims
 
+## Questions for the owner
+
+The brief leaves these open. Each says what the game does today, and then what it could do instead.
+
+- **Should a shelf stop his arm?** It doesn't, since he "always" reaches within arm's length. So he
+  can grab a donut or a duck that he remembers through the corner of its shelf, though no other
+  treat. A shelf could block his arm as it does his eyes.
+- **Who wins on the last tick of paying?** A meltdown on that very tick leaves the trip unfinished,
+  with no stars. The payment could count instead.
+- **Is a nose-then-tail bump one crash or two?** Each hard contact counts and upsets him, even a
+  thirtieth of a second after the last. Contacts that close together could count once.
+- **What should a near tantrum be blamed on?** It's the worst trouble of that tick, or else "Sheer
+  boredom", even if faraway cravings wore him down. It could be whatever added the most fuss.
+
 ## How to play
 
 | | Keyboard | Touch |
@@ -39,12 +53,12 @@ are about calls that return. It isn't proved that nothing panics. The proofs cou
 - Proved: he can see a thing just when it's within 340 units and 45 degrees of his gaze, and the
   line to it touches no shelf. Every fixture counts as a shelf, apart from the fruit stands, the
   flowers, the exhibits and the till.
-- Proved: a craving starts or grows only on a tick when he can see that treat, and takes at least
-  0.7 seconds of seeing in all. No treat gets into the cart without that. Unless he's distracted,
-  every such tick builds his interest, which becomes a craving just when it's full. Only a grab ends
-  a craving, and he never forgets its place.
-- Proved, of each look that he takes: he's distracted just when he can see a distraction that has
-  some of its five seconds left.
+- Proved, of every treat: a craving starts or grows only on a tick when he can see it, and takes at
+  least 0.7 seconds of seeing in all. No treat gets into the cart without that. Unless he's
+  distracted, every such tick builds his interest, which becomes a craving just when it's full. Only
+  a grab ends a craving, and he never forgets its place.
+- Proved, of each tick of a trip: he's distracted just when he can see a distraction that has some
+  of its five seconds left. Only watching uses them up, and nothing gives them back.
 - Only tested: that he faces backward, that every treat is on display where he can see and grab it,
   and that the shelves, the beam and the rings on the screen match the rules.
 
@@ -60,35 +74,38 @@ are about calls that return. It isn't proved that nothing panics. The proofs cou
 - Proved: each item is on the receipt as often as it's in the cart, at its shelf price, with
   groceries as purchases and treats as grabbed. The lines add up to the subtotal, the tax is 8% of
   the treats to the nearest cent, and the total is their sum.
-- Proved: nothing leaves the cart or is in it twice, and its groceries are all from the list. The
-  checkout can't be passed with anything missing, and the cart doesn't change once the trip is over.
-- Only tested: the prices themselves, when a grocery is picked or the till is paid, and the printing.
-  Tests read back every printed row for generated carts, for one of everything in the store, and for
-  a trip with a near tantrum of each kind.
+- Proved: nothing leaves the cart or is in it twice, and its groceries are all from the list, which
+  never changes. Each is picked only within its circle. Paying happens only at the checkout, with
+  nothing missing, and the cart doesn't change after that or a meltdown.
+- Only tested: the prices themselves, that the list has nine things, that waiting does pick or pay
+  and how long that takes, and the printing. Tests read back every printed row for generated carts,
+  for one of everything in the store, and for a trip with a near tantrum of each kind.
 
 **His fuss, the stars and the records.**
+- Proved, of each tick of a trip: he melts down just at 100% fuss, and can't be at 70% without a near
+  tantrum on record. None is ever struck off.
 - Proved, of the step that weighs his troubles: it notes one near tantrum when his fuss reaches 70%,
-  and no more until that has been below 50%. He melts down just at 100%. With no troubles, a
-  distraction eases his boredom and never raises his fuss. No tick strikes a near tantrum off.
+  and no more until that has been below 50%. With no troubles, a distraction eases his boredom and
+  never raises his fuss.
 - Proved: a trip earns stars just when it's paid for. A record is replaced just by more stars, or as
   many in less time, and never by a trip in another mood.
 - Only tested: that each tick hands that step the right troubles, how much each adds, which one is
   blamed, which stars are earned, and that the page saves the record.
 
-The cart's motion, the clock, his face and the controls are only tested. An autopilot finishes
-generated lists in every mood, and page tests play whole trips by the keys. Tests play one sound and
-check when each is due, but nobody has listened to them. Saved records are checked at run time, as
-they're read, and are ignored if they're damaged.
+The cart's motion, the clock, his face, the controls and the layout are only tested. An autopilot
+finishes generated lists in every mood, a random driver plays trips to their end, and page tests play
+whole trips by the keys. The dashboard and the view are measured on 18 sizes of touch screen. Tests
+check each sound's tones and when it's due, but nobody has listened to them. Saved records are
+checked at run time, as they're read, and are all ignored if any is damaged.
 
 ## Choices where the brief is silent
 
 - Tall shelves block his view. He sees over the fruit stands, the flowers, the exhibits and the
   till, and round his parent.
 - Glimpses add up, and his interest fades six times more slowly than it builds.
-- Shelves block his eyes but not his arm, so he can reach round a corner for what he remembers.
 - He grabs each treat once at most, and doesn't want it again.
 - A second near tantrum counts only after his fuss has dropped below 50%.
-- A meltdown on the very tick that paying would finish leaves the trip unfinished.
+- Escape closes whichever dialog is open, once for each press, however long it's held.
 - Leaving the tab or the window pauses the trip, and a reload abandons it.
 
 ## Stet's parts
