@@ -10,20 +10,6 @@ been tried only in Chromium.
     stet test           # runs the tests
     stet prove          # proves the claims
 
-## Questions for the owner
-
-The brief leaves these open. Each says what the game does today, and then what it could do instead.
-
-- **Should a shelf stop his arm?** It doesn't, since he "always" reaches within arm's length. So he
-  can grab a donut or a duck that he remembers through the corner of its shelf, though no other
-  treat. A shelf could block his arm as it does his eyes.
-- **Who wins on the last tick of paying?** A meltdown on that very tick leaves the trip unfinished,
-  with no stars. The payment could count instead.
-- **Is a nose-then-tail bump one crash or two?** Each hard contact counts and upsets him, even a
-  thirtieth of a second after the last. Contacts that close together could count once.
-- **What should a near tantrum be blamed on?** It's the worst trouble of that tick, or else "Sheer
-  boredom", even if faraway cravings wore him down. It could be whatever added the most fuss.
-
 ## How to play
 
 | | Keyboard | Touch |
@@ -41,7 +27,30 @@ The brief leaves these open. Each says what the game does today, and then what i
 - If a craving stays within his reach, he grabs it and goes suspiciously quiet. You pay for that too.
 - The lobster tank, the rotisserie and the pinwheel each calm him for five seconds in all. While he
   watches one, he sees no treats, though he still reaches for any that he remembers.
+- On the wet floor, below the candy aisle, the wheels have a fifth of their grip. The cart is slow
+  to speed up, stop or turn there.
 - A finished trip earns up to five stars. The browser keeps your best in each of his three moods.
+
+## Shopping a week
+
+"Shop a week" is five trips, each with its own list. He's "Just napped" on Monday and Tuesday,
+"Before lunch" on Wednesday and Thursday, and "Skipped his nap" on Friday. Nothing runs on any day
+until you steer, and a meltdown ends only that day.
+
+- **The store.** Monday's treats stand where a single trip has them. Each night at least eight move
+  to spots that were empty, and the candy aisle always holds at least four.
+- **His memory.** He wakes with yesterday's two strongest cravings, at a new craving's strength, and
+  they cost that day's "never craved" star. Ties go by the catalog. Everything else starts afresh.
+- **Ghosts.** He remembers a craving where he last saw it. Nearness, his arm and the dotted line go
+  by that place, which has a ghost if the treat has left it. One undistracted glimpse corrects it.
+- **Coming up empty.** If he reaches for a ghost for 0.6 seconds, he gets nothing and says so. That
+  ends the craving, and upsets him as much as a crash. A fresh 0.7 seconds of looking brings it back.
+- **The money.** Grabbed treats and each day's tax come out of $10.00, which can go below zero. After
+  Friday's receipt, a statement lists the five days, their sums and what's left.
+- **Saving.** A day is saved as it ends. "Continue" starts the first unfinished day, or shows the
+  statement if you haven't seen it. You're asked before an unfinished week is replaced.
+- **The best week** has the most stars, and then the least time, of those with five paid trips and no
+  overspending. A week's days set no single-trip records.
 
 ## The rules, and how they're checked
 
@@ -102,6 +111,10 @@ checked at run time, as they're read, and are all ignored if any is damaged.
 
 - Tall shelves block his view. He sees over the fruit stands, the flowers, the exhibits and the
   till, and round his parent.
+- Shelves don't stop his arm, so he can grab a treat that he remembers through a shelf's corner.
+- A meltdown on the last tick of paying wins, and leaves the trip unfinished.
+- Each hard contact is a crash, so a nose-then-tail bump is two.
+- A near tantrum or a meltdown is blamed on that tick's worst trouble, or else on "Sheer boredom".
 - Glimpses add up, and his interest fades six times more slowly than it builds.
 - He grabs each treat once at most, and doesn't want it again.
 - A second near tantrum counts only after his fuss has dropped below 50%.
