@@ -59,8 +59,10 @@ view GroceryArt(grocery: Grocery) {
       <path fill="#f0d3a4" d="M0-4C8-4 8 10 0 10C-8 10-8-4 0-4Q-2 3 0 3Q2 4 0 10"/>
     }
     :pasta => {
-      <path fill="#f8d66d" d="M-3-3L-15-11L-13-5L-16 0L-13 5L-15 11L-3 3Z"/>
-      <path fill="#f8d66d" d="M3-3L15-11L13-5L16 0L13 5L15 11L3 3ZM-3-4H3V4H-3Z"/>
+      <path fill="#f8d66d" d="M-13 2A13 13 0 0 1 13 2Z"/>
+      <path fill="none" stroke="#c98f1e" d="M-8 1A8 8 0 0 1 8 1M-3 1A3 3 0 0 1 3 1"/>
+      <path fill="#e8433f" d="M-7-10Q0-19 7-10Q4-6 0-8Q-4-6-7-10Z"/>
+      <path fill="#3f7fd1" d="M-16 2H16Q15 12 6 15H-6Q-15 12-16 2Z"/>
     }
     :soup => {
       <path fill="#fff" d="M-11-11V12Q0 18 11 12V-11Z"/>
