@@ -1,6 +1,7 @@
 // Helpers that play the game as a person does: by the keys, and by what's drawn.
 import test_tabs { BrowserTab, css, open_blank_tab, open_tab, wait }
 import ./rules/autopilot { route }
+import ./rules/geometry { Point }
 import ./rules/goods { Grocery }
 import ./rules/vector { Vector }
 
@@ -49,6 +50,14 @@ pub fn numbers(tab: BrowserTab, selector: Str, attribute: Str) -> List<F64> {
 pub fn place_of(tab: BrowserTab, selector: Str) -> Vector {
   found = numbers(tab, selector, "transform")
   Vector { x: found[0], y: found[1] }
+}
+
+// The place of each element that the selector matches, when they're siblings of one kind.
+pub fn places_of(tab: BrowserTab, selector: Str) -> List<Point> {
+  List.filled_by(
+    tab.count(css(selector)),
+    i => place_of(tab, "{selector}:nth-child({i + 1} of {selector})").rounded(),
+  )
 }
 
 pub fn cart_place(tab: BrowserTab) -> Vector { place_of(tab, ".family") }

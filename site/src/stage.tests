@@ -1,7 +1,8 @@
 import test_tabs { BrowserTab, css, wait }
-import ./player { cart_degrees, cart_place, hold, numbers, screen_sizes, start_on_phone }
+import ./player { cart_degrees, cart_place, hold, numbers, places_of, screen_sizes, start_on_phone }
 import ./rules/floor_plan
 import ./rules/geometry { Point }
+import ./rules/goods { Treat }
 
 with test_tabs
 
@@ -62,6 +63,13 @@ test "on a phone, the view and the map follow the cart" {
   expect tab.bounding_box(css(".minimap")).width > 100.0 and tab.count(css(".minimap .goal")) == 9
   expect numbers(tab, ".you", "cx")[0].is_near(cart_place(tab).x, 6.0)
   expect not tab.overflows_horizontally(css("html"))
+}
+
+test "a phone's map shows every treat where it stands" {
+  set_time_limit(120s)
+  tab = start_on_phone()
+  expect places_of(tab, ".map-treat") == Treat.all.map(floor_plan.treat_place)
+  expect tab.bounding_boxes(css(".map-treat")).all(it => it.width > 6.0)
 }
 
 test "dragging the mouse slides the cart" {

@@ -52,6 +52,7 @@
 }
 
 .minimap.on-left { left: 10px; }
+.minimap .map-treat { fill: #e5156f; }
 .minimap .goal { fill: var(--leaf); }
 .minimap .you { fill: var(--sun); stroke: var(--ink); stroke-width: 20; }
 

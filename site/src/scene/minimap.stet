@@ -13,6 +13,13 @@ pub view Minimap() {
     aria-label="Map"
   >
     for i, fixture in fixtures key i { <Rectangle area={fixture.area} fill="#b3a5bb"/> }
+    for temptation in game.trip.toddler.temptations key temptation.treat {
+      <polygon
+        class="map-treat"
+        points="0,-44 44,0 0,44 -44,0"
+        transform="translate({temptation.at.x} {temptation.at.y})"
+      />
+    }
     if game.still_needed.is_empty() { <Rectangle class="goal" area={checkout}/> }
     for grocery in game.still_needed {
       <circle class="goal" cx={grocery_place(grocery).x} cy={grocery_place(grocery).y} r="42"/>
