@@ -21,6 +21,7 @@
 .ending .poster { width: min(420px, 100%); max-height: none; margin: 0; outline: none; }
 .ending .face { width: 116px; }
 
+.ending .total { font-size: 19px; font-weight: 800; }
 .new-best { color: #0b7347; font-weight: 800; }
 
 .stars { display: grid; gap: 6px; color: #766a7d; font-size: 16px; }
@@ -64,6 +65,11 @@
     repeating-linear-gradient(90deg, #222 0 2px, #0000 2px 7px),
     repeating-linear-gradient(90deg, #222 0 2px, #0000 2px 11px),
     repeating-linear-gradient(90deg, #222 0 3px, #0000 3px 17px);
+}
+
+/* Beside a long receipt, a centered verdict would begin below the bottom of the screen. */
+@media (max-height: 680px) {
+  .ending { align-items: start; }
 }
 
 @media (prefers-reduced-motion: no-preference) {

@@ -1,6 +1,7 @@
 // The end of a trip: the verdict, the stars and the receipt.
 import icons { Icon }
 import ../game
+import ../rules/receipt { ring_up }
 import ../rules/stars { Star, stars_for }
 import ../scene/goods_art { ItemIcon }
 import ./face { Face }
@@ -22,6 +23,8 @@ pub view Ending() {
     <div class="poster" tabindex="-1" autofocus>
       <Face expression={game.face} fuss={game.fuss}/>
       <h2>{verdict(@earned.size)}</h2>
+      // A phone has no room for the receipt beside this, and it can be longer than the screen.
+      <p class="total">"Total ${ring_up(game.trip.basket).total}"</p>
       if game.is_new_best { <p class="new-best">"Your best yet in this mood!"</p> }
       if not game.trip.has_paid {
         <p>"You pay for what you have, and flee. Only a finished trip earns stars."</p>

@@ -1,6 +1,7 @@
 import test_tabs { BrowserTab, becomes_true, css, wait }
 import ../player {
-  do_the_shopping, drive_to, facing_south, facing_west, hold, start_trip, steer_until,
+  do_the_shopping, drive_to, facing_south, facing_west, hold, screen_sizes, start_on_phone,
+  start_trip, steer_until,
 }
 import ../rules/vector { Vector }
 
@@ -19,6 +20,7 @@ test "a whole trip ends in a receipt for what's in the cart, and a saved record"
   ]
   expect printed(tab, "Secretly grabbed") == ["None"] and printed(tab, "Near tantrums") == ["None"]
   expect printed(tab, "Sums") == ["Subtotal $42.21", "Treat tax 8% $0.00", "Total $42.21"]
+  expect tab.texts(css(".total")) == ["Total $42.21"]
   expect tab.count(css(".basket [data-item]")) == 9
   for line in purchases {
     expect tab.count(css(".basket [data-item={line.cut(' ').0}]")) == 1
@@ -48,6 +50,7 @@ test "a meltdown prints a receipt too, and the same list can be tried again" {
   expect printed(tab, "Purchases") == ["None"]
   expect printed(tab, "Secretly grabbed") == ["Balloon $4.99"]
   expect printed(tab, "Sums") == ["Subtotal $4.99", "Treat tax 8% $0.40", "Total $5.39"]
+  expect tab.texts(css(".total")) == ["Total $5.39"]
   expect printed(tab, "Near tantrums") == ["One spin too many 0:11"]
   expect printed(tab, "Meltdown") == ["One spin too many 0:13"]
   expect printed(tab, "Driving") == ["Time in store 0:13", "Pirouettes 5", "Crashes 0"]
@@ -122,4 +125,22 @@ test "a record is saved for the mood that was played, and leaves the others alon
   tab.reload()
   expect tab.texts(css(".moods button"))
     == ["Just napped ★★★★★ 0:10", "Before lunch {best}", "Skipped his nap"]
+}
+
+fn shows_the_total(tab: BrowserTab, width: Int, height: Int) -> Bool {
+  tab.resize(width, height)
+  total = tab.bounding_box(css(".total"))
+  total.height > 0.0 and 0.0 <= total.y <= F64(height) - total.height
+}
+
+test "on any screen, the total shows without scrolling" {
+  set_time_limit(120s)
+  tab = start_on_phone()
+
+  // A dialog may scroll as it opens, so this opens it on the smallest screen, held each way.
+  (width, height) = each((320, 568), (568, 320))
+  tab.resize(width, height)
+  spin_until(tab, () => tab.is_visible("Meltdown!"))
+  expect shows_the_total(tab, width, height)
+  expect screen_sizes().filter(size => not shows_the_total(tab, size.0, size.1)) == []
 }
