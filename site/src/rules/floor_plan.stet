@@ -7,6 +7,7 @@ pub const height = 900
 
 pub const entrance = at(170, 790)
 pub const checkout = area(1330, 735, 1500, 835)
+pub const candy_aisle = area(952, 230, 1096, 620)
 pub const spill = area(880, 650, 1120, 760)
 
 // Everything stops a cart, but the toddler can see over whatever isn't tall.
@@ -88,6 +89,7 @@ pub table grocery_place(grocery: Grocery) -> Point {
   :peas     => at(1534, 540)
 }
 
+// This is where a treat stands on a single trip, and on a Monday.
 pub table treat_place(treat: Treat) -> Point {
   :balloon    => at(410, 824)
   :cupcake    => at(420, 66)
@@ -104,6 +106,16 @@ pub table treat_place(treat: Treat) -> Point {
   :soda       => at(780, 834)
   :gumballs   => at(1280, 834)
 }
+
+// These are the spots that a treat can be moved to. Three of Monday's are too close to a sign.
+pub const treat_spots =
+  Treat.all.filter(it => it is not :cookie | :chocolate | :dinosaur).map(treat_place) + spare_spots
+
+const spare_spots: List<Point> = [
+  at(66, 540), at(140, 66), at(194, 285), at(230, 488), at(434, 310), at(434, 545), at(514, 580),
+  at(694, 228), at(694, 622), at(734, 540), at(874, 335), at(874, 560), at(954, 525), at(954, 610),
+  at(980, 834), at(1094, 240), at(1150, 66), at(1174, 290), at(1394, 560), at(1534, 200),
+]
 
 pub table Distraction | label: Str     | cry: Str  | at: Point {
   lobsters            | "lobster tank" | "Lobsta"  | at(1024, 92)

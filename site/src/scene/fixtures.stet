@@ -39,7 +39,7 @@ view Floor() {
     <path fill="#f1c4d4" d="M0 0H24L0 24ZM48 0V24L24 48H0Z"/>
   </pattern>
   <rect width={floor_plan.width} height={floor_plan.height} fill="url(#tiles)"/>
-  <rect x="952" y="230" width="144" height="390" fill="url(#stripes)"/>
+  <Rectangle area={floor_plan.candy_aisle} fill="url(#stripes)"/>
   <rect x="80" y="846" width="180" height="60" rx="8" fill="#6f5f78"/>
   <text class="floor-sign" x="170" y="880" fill="#e9e2d3">"Welcome"</text>
   <Rectangle area={checkout} rx="14" fill="#d3cab6"/>

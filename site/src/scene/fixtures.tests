@@ -1,4 +1,6 @@
 import html
+import test_tabs { css, open_tab }
+import ../rules/vector { Vector }
 
 // Where each shelf is drawn, from its size and the transform of the group that it's in.
 fn drawn_shelves() -> List<Area> {
@@ -27,4 +29,23 @@ fn number(text: Str?) -> Int { text?.to_int() else panic("that isn't a number") 
 
 test "the shelves that are drawn are just the ones that block his view" {
   expect drawn_shelves() == floor_plan.shelves
+}
+
+// A craved treat is drawn largest, and reaches 44 units from its spot.
+test "no spot that a treat can move to is near enough to a sign for it to be covered"
+    with test_tabs {
+  tab = open_tab("/")
+  store = tab.bounding_box(css(".store"))
+  scale = F64(floor_plan.width) / store.width
+  signs = tab.bounding_boxes(css(".spine[rx], .floor-sign, .exhibit"))
+  expect signs.size == 12 + 3 + 3
+  for sign in signs {
+    corner = Vector { x: sign.x - store.x, y: sign.y - store.y } * scale
+    (near, far) =
+      (corner.rounded(), (corner + Vector { x: sign.width, y: sign.height } * scale).rounded())
+    area = Area { left: near.x, top: near.y, right: far.x, bottom: far.y }
+    expect floor_plan.treat_spots.filter(
+      it => it.is_within(44, Vector.at(it).nearest_in(area).rounded())
+    ) == []
+  }
 }
