@@ -62,6 +62,7 @@ view Row(label: Str, figure: Str) { <li><span>"{label} "</span><span>{figure}</s
 fn reason(cause: Cause) -> Text {
   match cause {
     :treat(treat) => "{treat.label} denied"
+    :gone(treat) => "{treat.label} was gone"
     :crash => "Your driving"
     :dizziness => "One spin too many"
     :boredom => "Sheer boredom"

@@ -20,10 +20,14 @@ pub const strongest_craving = 1000
 
 pub type Feeling = curious(interest: Int) | craving(strength: Int) | satisfied
 
-// One treat, where it's displayed, and how he feels about it.
+// A craving that he takes to bed: where he last saw the treat, and for how long in all.
+pub data Memory { treat: Treat, at: Point, ticks_seen: Int } where ticks_seen >= ticks_to_crave
+
+// One treat, where it's displayed, where he thinks it is, and how he feels about it.
 pub type Temptation {
   pub readonly treat: Treat,
   pub readonly at: Point,
+  pub readonly remembered_at: Point,
   pub readonly feeling: Feeling,
   pub readonly ticks_seen: Int,
 }
@@ -32,12 +36,38 @@ pub type Temptation {
   claim if @feeling is :curious(interest) { 0 <= interest <= @ticks_seen * interest_per_look }
   claim if @feeling is :curious(interest) { interest < full_interest }
   claim if @feeling is :craving(strength) { faintest_craving <= strength <= strongest_craving }
+  // He can be wrong only about where a craving is.
+  claim @feeling is :craving(_) or @remembered_at == @at
 
 pub fn Temptation.new(treat: Treat, at: Point) -> Temptation {
   claim result.ticks_seen == 0 and result.treat == treat and result.at == at
 
-  Temptation { treat, at, feeling: :curious(0), ticks_seen: 0 }
+  Temptation { treat, at, remembered_at: at, feeling: :curious(0), ticks_seen: 0 }
 }
+
+// `at` is where the treat stands this morning.
+pub fn Memory.on_waking(self, at: Point) -> Temptation {
+  Temptation {
+    treat: @treat,
+    at,
+    remembered_at: @at,
+    feeling: :craving(new_craving),
+    ticks_seen: @ticks_seen,
+  }
+}
+
+// He craves just what he went to bed with, and where he left it. Everything else is new to him.
+pub spec fn Temptation.has_just_woken_with(self, memories: [Memory]) -> Bool {
+  if every memory in memories { memory.treat != @treat } {
+    return @feeling == :curious(0) and @ticks_seen == 0
+  }
+
+  @feeling == :craving(new_craving) and any memory in memories {
+    memory.treat == @treat and memory.at == @remembered_at and memory.ticks_seen == @ticks_seen
+  }
+}
+
+pub fn Temptation.is_misremembered(self) -> Bool { @remembered_at != @at }
 
 pub fn Temptation.is_craved(self) -> Bool { @feeling is :craving(_) }
 
@@ -71,8 +101,9 @@ pub fn Temptation.after_tick(self, is_seen: Bool) -> Temptation {
   // Only a grab satisfies him, and then he doesn't want that treat again.
   claim (result.feeling == :satisfied) == (@feeling == :satisfied)
 
-  // He never forgets a craving, or where it was.
+  // He never forgets a craving, and remembers it where he last saw it.
   claim if @is_craved() { result.is_craved() }
+  claim result.remembered_at == if is_seen { @at } else { @remembered_at }
   claim result.treat == @treat and result.at == @at
 
   feeling: Feeling = match @feeling {
@@ -84,23 +115,45 @@ pub fn Temptation.after_tick(self, is_seen: Bool) -> Temptation {
     :satisfied => :satisfied
   }
 
-  Temptation { ..self, feeling, ticks_seen: if is_seen { @ticks_seen + 1 } else { @ticks_seen } }
+  if not is_seen { return Temptation { ..self, feeling } }
+  Temptation { ..self, feeling, remembered_at: @at, ticks_seen: @ticks_seen + 1 }
 }
 
-pub fn Temptation.satisfy(edit self) {
+// What comes of a full stretch.
+pub type Grasp = got(Treat) | missed(Treat)
+
+// His hand closes on the place that he remembers, which ends the craving either way.
+pub fn Temptation.grasp(edit self) -> Grasp {
   proved require @is_craved()
+  claim @has_been_grasped(old self, result)
+
+  if @is_misremembered() {
+    self = Temptation { ..self, remembered_at: @at, feeling: :curious(0) }
+    return :missed(@treat)
+  }
 
   @feeling = :satisfied
+  :got(@treat)
 }
 
-// He remembers where it is, so it doesn't matter which way he's facing.
+// He gets it just if it's where he remembers. If it isn't, his interest starts again from nothing.
+pub spec fn Temptation.has_been_grasped(self, earlier: Temptation, grasp: Grasp) -> Bool {
+  (@treat, @at, @ticks_seen) == (earlier.treat, earlier.at, earlier.ticks_seen)
+    and if earlier.remembered_at == earlier.at {
+      grasp == :got(@treat) and @feeling == :satisfied
+    } else {
+      grasp == :missed(@treat) and @feeling == :curious(0)
+    }
+}
+
+// He goes by his memory, so it doesn't matter which way he's facing.
 pub fn Temptation.is_craved_within_reach(self, seat: Point) -> Bool {
   // The claims about reaching all rest on this one, so it uses no helper and no constant.
-  spec across = @at.x - seat.x
-  spec down = @at.y - seat.y
+  spec across = @remembered_at.x - seat.x
+  spec down = @remembered_at.y - seat.y
   claim result == (@feeling is :craving(_) and across * across + down * down <= 78 * 78)
 
-  @is_craved() and seat.is_within(arm_length, @at)
+  @is_craved() and seat.is_within(arm_length, @remembered_at)
 }
 
 // The position of the temptation that he reaches for. Of two that are equally strong, it's the

@@ -40,6 +40,30 @@ test "he reaches for the first of two equal cravings, and for nothing that he do
 
 test "he doesn't want a second one" {
   var cookie = stared_at(5, 50)
-  cookie.satisfy()
+  expect cookie.grasp() == :got(:cookie)
   expect not after(cookie, 500, true).is_craved()
+}
+
+const old_spot = Point { x: 50, y: 0 }
+const new_spot = Point { x: 500, y: 0 }
+
+fn woken() -> Temptation {
+  Memory { treat: :donut, at: old_spot, ticks_seen: 42 }.on_waking(new_spot)
+}
+
+test "he wakes with a new craving's strength, and goes by the old place until one glimpse" {
+  expect woken().strength() == stared_at(10, 42).strength()
+  unseen = after(woken(), 5000, false)
+  expect unseen.remembered_at == old_spot and reach_for([unseen], seat) == 0
+  expect reach_for([unseen], new_spot) is none
+
+  glimpsed = after(after(unseen, 1, true), 100, false)
+  expect glimpsed.remembered_at == new_spot and reach_for([glimpsed], seat) is none
+  expect reach_for([glimpsed], new_spot) == 0
+}
+
+test "after he has come up empty, a craving takes a fresh 42 ticks of looking" {
+  var donut = woken()
+  expect donut.grasp() == :missed(:donut)
+  expect not after(donut, 41, true).is_craved() and after(donut, 42, true).strength() == 400
 }

@@ -27,7 +27,7 @@ pub fn expression_on(trip: Trip) -> Expression {
     return :wanting(treat)
   }
 
-  if trip.has_just_grabbed() { return :innocent }
+  if trip.recent_grasp() is some(:got(_)) { return :innocent }
   if trip.temper.is_on_the_brink { return :whining }
   is_curious =
     toddler.temptations.any(it => it.feeling is :curious(_) and toddler.in_view.has(it.treat))

@@ -21,7 +21,7 @@ pub table Mood | label: Str        | seconds_of_patience: Int | touchiness: Int 
   overtired    | "Skipped his nap" | 75                       | 4
 }
 
-pub type Cause = treat(Treat) | crash | dizziness | boredom
+pub type Cause = treat(Treat) | gone(Treat) | crash | dizziness | boredom
 
 pub data Trouble { cause: Cause, size: Size }
 pub data Outburst { cause: Cause, tick: Int }

@@ -1,8 +1,9 @@
 // The toddler, from one tick to the next: what he looks at, what upsets him and what he grabs.
-import ./craving { Temptation, arm_length, reach_for, ticks_to_crave }
-import ./floor_plan { Distraction, shelves, treat_place }
+import ./craving { Grasp, Memory, Temptation, arm_length, reach_for, ticks_to_crave }
+import ./floor_plan { Distraction, shelves }
 import ./geometry { Point }
 import ./goods { Treat }
+import ./layout { Layout }
 import ./sight { Gaze }
 import ./temper { Trouble }
 import ./ticks { ticks_per_second }
@@ -16,15 +17,18 @@ pub const ticks_of_novelty = 5 * ticks_per_second
 // When he's this close to a craving, he knows that it's there without looking.
 pub const pining_range = 170
 
+pub const cravings_kept_overnight = 2
+
 pub type Toddler {
+  pub readonly layout: Layout,
   pub readonly temptations: List<Temptation>,
   pub readonly in_view: List<Treat> = [],
   pub readonly watching: Distraction? = none,
   ticks_watched: Map<Distraction, Int> = Map(),
   stretch: Stretch? = none,
 }
-  // The place that he remembers is the place where the treat really is.
-  claim every temptation in @temptations { temptation.at == treat_place(temptation.treat) }
+  // The place where he can see and grab a treat is the place where it really is today.
+  claim every temptation in @temptations { temptation.at == @layout.place(temptation.treat) }
   // Each treat is displayed in just one place.
   claim every i, one in @temptations {
     every j, other in @temptations { i == j or one.treat != other.treat }
@@ -40,20 +44,33 @@ pub spec fn Toddler.ticks_stretched(self, toward: Int) -> Int {
   if @stretch is some(stretch) and stretch.toward == toward { stretch.ticks } else { 0 }
 }
 
-pub fn Toddler.new() -> Toddler {
-  claim every temptation in result.temptations { temptation.ticks_seen == 0 }
+pub fn Toddler.new(layout: Layout = Layout {}, memories: [Memory] = []) -> Toddler {
+  claim result.layout == layout
+  claim every temptation in result.temptations { temptation.has_just_woken_with(memories) }
   claim every i: Int { result.ticks_stretched(i) == 0 }
 
   // Every treat can tempt him, and every distraction has five seconds to give.
   claim every treat: Treat { result.temptations.any(it => it.treat == treat) }
   claim every distraction: Distraction { result.novelty_left(distraction) == 5 * ticks_per_second }
 
-  Toddler { temptations: Treat.all.map(treat => Temptation(treat, treat_place(treat))) }
+  temptations = Treat.all.map(treat => match memories.first_where(it => it.treat == treat) {
+    some(memory) => memory.on_waking(layout.place(treat))
+    none => Temptation(treat, layout.place(treat))
+  })
+
+  Toddler { layout, temptations }
 }
 
 // The strongest comes first.
 pub fn Toddler.cravings(self) -> List<Temptation> {
   @temptations.filter(it => it.is_craved()).sorted_by(it => -it.strength())
+}
+
+// What he'll wake with tomorrow. The sort is stable, so ties go by the catalog.
+pub fn Toddler.memories(self) -> List<Memory> {
+  var kept = @cravings()
+  kept.truncate(cravings_kept_overnight)
+  kept.map(it => Memory { treat: it.treat, at: it.remembered_at, ticks_seen: it.ticks_seen })
 }
 
 pub fn Toddler.novelty_left(self, distraction: Distraction) -> Int {
@@ -99,13 +116,13 @@ pub spec fn Toddler.has_watched_on_from(self, earlier: Toddler, gaze: Gaze) -> B
   }
 }
 
-// Returns a treat once he has stretched toward it for long enough to get it.
-pub fn Toddler.reach(edit self, seat: Point) -> Treat? {
-  // Nothing gets into the cart from beyond his arm.
-  claim if result is some(treat) { seat.is_within(arm_length, treat_place(treat)) }
+// Returns what came of it, once he has stretched toward one treat for long enough.
+pub fn Toddler.reach(edit self, seat: Point) -> Grasp? {
+  // Nothing gets into the cart from beyond his arm, wherever he thinks that it is.
+  claim if result is some(:got(treat)) { seat.is_within(arm_length, @layout.place(treat)) }
 
-  // He grabs only what he's reaching for.
-  claim if result is some(treat) {
+  // He grabs or misses only what he's reaching for.
+  claim if result is some(:got(treat) | :missed(treat)) {
     reach_for(old @temptations, seat) is some(chosen) and (old @temptations)[chosen].treat == treat
   }
 
@@ -115,12 +132,14 @@ pub fn Toddler.reach(edit self, seat: Point) -> Treat? {
   }
 
   // The stretch toward the one that he reaches for goes on, and every other starts again from
-  // nothing. He gets it just when that stretch is long enough, and feels the same about the rest.
+  // nothing. He grasps just when that stretch is long enough, and feels the same about the rest.
   claim every i, before in old @temptations {
     is_chosen = reach_for(old @temptations, seat) == i
     ticks = if is_chosen { (old self).ticks_stretched(i) + 1 } else { 0 }
     if ticks == ticks_to_grab {
-      result == before.treat and @temptations[i].feeling == :satisfied and @ticks_stretched(i) == 0
+      result is some(grasp)
+        and @temptations[i].has_been_grasped(before, grasp)
+        and @ticks_stretched(i) == 0
     } else {
       @temptations[i] == before
         and @ticks_stretched(i) == ticks
@@ -138,19 +157,18 @@ pub fn Toddler.reach(edit self, seat: Point) -> Treat? {
     return none
   }
 
-  @temptations[chosen].satisfy()
-  @temptations[chosen].treat
+  @temptations[chosen].grasp()
 }
 
-// What a tick of reaching does. Either it ends a full stretch toward the treat that he grabbed, or
-// it goes on the strongest craving within reach, and any other stretch is lost.
+// What a tick of reaching does. Either it ends a full stretch toward the treat that he grabbed or
+// missed, or it goes on the strongest craving within reach, and any other stretch is lost.
 pub spec fn Toddler.has_reached_on_from(
   self,
   earlier: Toddler,
   seat: Point,
-  grabbed: Treat?,
+  grasp: Grasp?,
 ) -> Bool {
-  if grabbed is some(treat) {
+  if grasp is some(:got(treat) | :missed(treat)) {
     return @stretch is none and any i, wanted in earlier.temptations {
       wanted.treat == treat and earlier.ticks_stretched(i) + 1 == ticks_to_grab
     }
@@ -172,14 +190,14 @@ pub spec fn Toddler.is_done_with(self, treat: Treat) -> Bool {
   }
 }
 
-// A craving upsets him a lot while he can see it, and a little while he knows that it's near.
+// A craving upsets him a lot while he can see it, and a little while he thinks that it's near.
 pub fn Toddler.longings(self, seat: Point) -> List<Trouble> {
   if @watching is not none { return [] }
 
   @cravings().filter_map(craving => {
     if @in_view.has(craving.treat) {
       Trouble { cause: :treat(craving.treat), size: 30 + craving.strength() / 16 }
-    } else if seat.is_within(pining_range, craving.at) {
+    } else if seat.is_within(pining_range, craving.remembered_at) {
       Trouble { cause: :treat(craving.treat), size: 12 + craving.strength() / 40 }
     } else {
       none

@@ -1,3 +1,5 @@
+import ./floor_plan { treat_place }
+
 fn gaze_at(target: Point, x: Int, y: Int) -> Gaze { Gaze { eye: Point { x, y }, ahead: target } }
 
 fn stare(edit toddler: Toddler, gaze: Gaze, ticks: Int) {
@@ -7,7 +9,7 @@ fn stare(edit toddler: Toddler, gaze: Gaze, ticks: Int) {
 fn stretch(edit toddler: Toddler, seat: Point, ticks: Int) -> List<Treat> {
   var grabbed = List<Treat>()
   for _ in 0..ticks {
-    if toddler.reach(seat) is some(treat) { grabbed.push(treat) }
+    if toddler.reach(seat) is some(:got(treat)) { grabbed.push(treat) }
   }
 
   grabbed
@@ -120,4 +122,16 @@ test "he doesn't pine while he's distracted" {
   stare(edit toddler, toward_the_lobsters, 1)
   expect toddler.longings(toward_the_lobsters.eye)
     == [Trouble { cause: :treat(:lollipop), size: 14 }]
+}
+
+test "he goes to bed with his two strongest cravings, or all if fewer, and ties go by the catalog" {
+  var toddler = Toddler()
+  expect toddler.memories() == []
+  stare(edit toddler, gaze_at(treat_place(:soda), 780, 760), 42)
+  expect toddler.memories() == [Memory { treat: :soda, at: treat_place(:soda), ticks_seen: 42 }]
+
+  // The soda and then the cookie fade as far as they can, and the duck is stronger than both.
+  stare(edit toddler, by_the_cookies, 42)
+  stare(edit toddler, gaze_at(treat_place(:duck), 1420, 170), 400)
+  expect toddler.memories().map(it => it.treat) == [:duck, :cookie]
 }

@@ -2,10 +2,11 @@
 import math { pi, tau }
 import random
 import ./cart { Cart, Steering }
-import ./craving { Temptation, arm_length, reach_for }
+import ./craving { Grasp, Memory, Temptation, arm_length, reach_for }
 import ./floor_plan { grocery_place, shelves }
 import ./geometry { Point }
 import ./goods { Grocery, Item, Treat }
+import ./layout { Layout }
 import ./sight { Gaze }
 import ./temper { Mood, Temper, Trouble }
 import ./ticks { ticks_per_second }
@@ -18,6 +19,7 @@ pub const picking_range = 72
 // The parent needs a free hand to pick or pay, so the cart can't be spinning faster than this.
 const steady_spin = 1.5
 const crash_speed = 150.0
+const crash_upset = 4000
 const dizzy_twirl = 2.0 * tau
 
 pub type Errand = pick(Grocery) | pay
@@ -39,7 +41,9 @@ pub type Trip {
   pub readonly has_paid: Bool = false,
   pub readonly crashes: Int = 0,
   pub readonly pirouettes: Int = 0,
-  last_grab_tick: Int? = none,
+  // These are the treats that he has reached for and found gone, in order.
+  pub readonly letdowns: List<Treat> = [],
+  last_grasp: (Grasp, Int)? = none,
   // This is how far the cart has turned since it was last steady.
   twirl: F64 = 0.0,
 }
@@ -66,6 +70,10 @@ pub fn Trip.new(seed: Int, mood: Mood) -> Trip {
   Trip { list: shopping_list(seed), temper: Temper(mood) }
 }
 
+pub fn Trip.waking_with(memories: [Memory], list: [Grocery], mood: Mood, layout: Layout) -> Trip {
+  Trip { list, temper: Temper(mood), toddler: Toddler(layout: layout, memories: memories) }
+}
+
 // The birthday candles are on every list, since they're halfway down the candy aisle.
 fn shopping_list(seed: Int) -> List<Grocery> {
   var rng = random.new(seed)
@@ -81,8 +89,9 @@ pub fn Trip.still_needed(self) -> List<Grocery> {
   @list.filter(it => not @basket.has(:grocery(it)))
 }
 
-pub fn Trip.has_just_grabbed(self) -> Bool {
-  @last_grab_tick is some(tick) and @ticks - tick < 2 * ticks_per_second
+pub fn Trip.recent_grasp(self) -> Grasp? {
+  (grasp, tick) = try @last_grasp
+  if @ticks - tick < 2 * ticks_per_second { grasp } else { none }
 }
 
 pub fn Trip.ticks_spent_on(self, errand: Errand) -> Int {
@@ -92,7 +101,7 @@ pub fn Trip.ticks_spent_on(self, errand: Errand) -> Int {
 pub fn Trip.reaching_for(self) -> Temptation? {
   claim if result is some(chosen) { chosen.is_craved_within_reach(@seat()) }
   claim every other in @toddler.temptations {
-    if other.feeling is :craving(strength) and @seat().is_within(arm_length, other.at) {
+    if other.feeling is :craving(strength) and @seat().is_within(arm_length, other.remembered_at) {
       result is some(chosen) and chosen.feeling is :craving(strongest) and strongest >= strength
     }
   }
@@ -100,8 +109,9 @@ pub fn Trip.reaching_for(self) -> Temptation? {
   @toddler.temptations[try reach_for(@toddler.temptations, @seat())]
 }
 
-spec fn Trip.treat_at(self, position: Int) -> Treat? {
-  if @basket.get(position) is some(:treat(treat)) { treat } else { none }
+spec fn Trip.grasp_since(self, earlier: Trip) -> Grasp? {
+  if @basket.get(earlier.basket.size) is some(:treat(treat)) { return :got(treat) }
+  :missed(try @letdowns.get(earlier.letdowns.size))
 }
 
 pub fn Trip.tick(edit self, steering: Steering) {
@@ -112,26 +122,29 @@ pub fn Trip.tick(edit self, steering: Steering) {
   }
 
   // He does notice each treat that he can see, unless he's watching a distraction. Nothing else
-  // changes how he feels about one, apart from grabbing it.
+  // changes how he feels about one, apart from grabbing it or finding it gone.
   claim old @is_over() or every i, before in old @toddler.temptations {
     is_seen = @toddler.watching is none and @cart.gaze().sees(before.at, shelves)
     @toddler.temptations[i] == before.after_tick(is_seen)
-      or @treat_at(old @basket.size) == before.treat
+      or (@grasp_since(old self) is some(grasp)
+        and @toddler.temptations[i].has_been_grasped(before.after_tick(is_seen), grasp))
   }
 
   // Nothing but his own eyes distracts him, and nothing makes a distraction new again.
   claim old @is_over() or @toddler.has_watched_on_from(old @toddler, @cart.gaze())
 
-  // A treat gets into the cart only from within arm's length of where the cart now is.
+  // A treat gets into the cart only from within arm's length of where the cart now is, and no
+  // treat moves during a trip.
+  claim @toddler.layout == old @toddler.layout
   claim every item in @basket {
     if item is :treat(treat) and not (old @basket).has(item) {
-      @seat().is_within(arm_length, floor_plan.treat_place(treat))
+      @seat().is_within(arm_length, @toddler.layout.place(treat))
     }
   }
 
   // He reaches on every tick, whatever he's watching and however the cart is moving.
   claim old @is_over()
-    or @toddler.has_reached_on_from(old @toddler, @seat(), @treat_at(old @basket.size))
+    or @toddler.has_reached_on_from(old @toddler, @seat(), @grasp_since(old self))
 
   // Nothing leaves the cart, and no treat gets in but the one that he grabbed.
   claim every i, item in old @basket { @basket.get(i) == item }
@@ -163,8 +176,8 @@ pub fn Trip.tick(edit self, steering: Steering) {
 
   if @is_over() { return }
   @ticks += 1
-  jolts = @drive(steering)
-  @mind_toddler(@cart.gaze())
+  var jolts = @drive(steering)
+  jolts += @mind_toddler(@cart.gaze())
   if @toddler.watching is none { @temper.brood(@toddler.cravings().size) }
   @temper.endure(jolts + @toddler.longings(@seat()), @toddler.watching is not none, @ticks)
   if not @is_over() { @run_errand() }
@@ -176,7 +189,7 @@ fn Trip.drive(edit self, steering: Steering) -> List<Trouble> {
   is_wet = floor_plan.spill.has(@seat())
   if @cart.roll(steering, is_wet, floor_plan.obstacles) > crash_speed {
     @crashes += 1
-    jolts.push(Trouble { cause: :crash, size: 4000 })
+    jolts.push(Trouble { cause: :crash, size: crash_upset })
   }
 
   turns_before = (@twirl / tau).floor()
@@ -188,27 +201,37 @@ fn Trip.drive(edit self, steering: Steering) -> List<Trouble> {
 
 fn Trip.is_steady(self) -> Bool { @cart.spin.abs() <= steady_spin }
 
-fn Trip.mind_toddler(edit self, gaze: Gaze) {
+// Returns his upset, if he has come up empty.
+fn Trip.mind_toddler(edit self, gaze: Gaze) -> List<Trouble> {
   claim every i, before in old @toddler.temptations {
     is_seen = @toddler.watching is none and gaze.sees(before.at, shelves)
     @toddler.temptations[i] == before.after_tick(is_seen)
-      or @treat_at(old @basket.size) == before.treat
+      or (@grasp_since(old self) is some(grasp)
+        and @toddler.temptations[i].has_been_grasped(before.after_tick(is_seen), grasp))
   }
 
   claim @toddler.has_watched_on_from(old @toddler, gaze)
-  claim @toddler.has_reached_on_from(old @toddler, gaze.eye, @treat_at(old @basket.size))
-  claim if @treat_at(old @basket.size) is some(treat) {
+  claim @toddler.has_reached_on_from(old @toddler, gaze.eye, @grasp_since(old self))
+  claim if @grasp_since(old self) is some(:got(treat)) {
     @basket == old @basket + [:treat(treat)]
-      and gaze.eye.is_within(arm_length, floor_plan.treat_place(treat))
+      and gaze.eye.is_within(arm_length, @toddler.layout.place(treat))
   } else {
     @basket == old @basket
   }
 
   @toddler.look(gaze)
-  if @toddler.reach(gaze.eye) is some(treat) {
-    @basket.push(:treat(treat))
-    @temper.soothe()
-    @last_grab_tick = @ticks
+  grasp = @toddler.reach(gaze.eye) else return []
+  @last_grasp = (grasp, @ticks)
+  match grasp {
+    :got(treat) => {
+      @basket.push(:treat(treat))
+      @temper.soothe()
+      []
+    }
+    :missed(treat) => {
+      @letdowns.push(treat)
+      [Trouble { cause: :gone(treat), size: crash_upset }]
+    }
   }
 }
 

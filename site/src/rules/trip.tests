@@ -36,13 +36,27 @@ pub fn park_facing(edit trip: Trip, place: Point) {
 pub fn fetch(edit trip: Trip, item: Item) {
   park_facing(edit trip, match item {
     :grocery(grocery) => grocery_place(grocery)
-    :treat(treat) => floor_plan.treat_place(treat)
+    :treat(treat) => trip.toddler.layout.place(treat)
   })
 
   run_until(edit trip, it => it.basket.has(item))
 }
 
 pub fn trip_for(list: [Grocery], mood: Mood) -> Trip { Trip { list, temper: Temper(mood) } }
+
+// He wakes remembering these treats where they stood on Monday, and some have since been moved.
+pub fn morning(
+  mood: Mood,
+  cravings: [Treat],
+  moves: [(Treat, Int, Int)],
+  list: [Grocery] = [:milk],
+) -> Trip {
+  memories =
+    cravings.map(treat => Memory { treat, at: floor_plan.treat_place(treat), ticks_seen: 42 })
+  layout = Layout { moved: Map.of(moves, ((treat, x, y)) => (treat, Point { x, y })) }
+  Trip.waking_with(memories, list, mood, layout)
+}
+
 fn trip_for_milk() -> Trip { trip_for([:milk], :hungry) }
 
 test "every list has nine different things, and the candles are one" (seed: Int) {
@@ -272,4 +286,78 @@ test "wild driving from anywhere keeps the cart on the floor, and the trip comes
     // His patience is four minutes at most, and the distractions together buy under three more.
     expect trip.ticks < 7 * 60 * ticks_per_second
   }
+}
+
+fn craved(trip: Trip) -> List<Treat> { trip.toddler.cravings().map(it => it.treat) }
+
+test "he doesn't reach for a moved treat behind him until he glimpses it, and then he grabs it" {
+  var trip = morning(:rested, [:donut], [(:donut, 1394, 560)])
+  park(edit trip, 1460.0, 560.0, facing_east)
+  run(edit trip, 100)
+  expect trip.reaching_for() is none and trip.temper.upset == 0
+  expect trip.toddler.cravings()[0].remembered_at == Point { x: 474, y: 228 }
+
+  run_until(edit trip, it => it.toddler.in_view.has(:donut), steering: Steering { twist: 1.0 })
+  expect trip.reaching_for()?.remembered_at == Point { x: 1394, y: 560 }
+  run(edit trip, 34)
+  expect trip.basket == []
+  run(edit trip, 1)
+  expect trip.basket == [:treat(:donut)] and trip.letdowns == []
+}
+
+test "he comes up empty for the stronger craving, and then grabs the other" {
+  (mood, upset) = each((Mood.rested, 4000), (Mood.hungry, 8000))
+  memories = [
+    Memory { treat: :donut, at: Point { x: 734, y: 540 }, ticks_seen: 42 },
+    Memory { treat: :cookie, at: Point { x: 734, y: 430 }, ticks_seen: 42 },
+  ]
+  var trip = Trip.waking_with(memories, [:milk], mood, Layout {})
+  park(edit trip, 785.0, 485.0, facing_east)
+  run(edit trip, 35)
+  expect trip.reaching_for()?.treat == :donut and craved(trip) == [:donut, :cookie]
+
+  // He's pining for the cookie too, which adds 21 on this tick.
+  before = trip.temper.upset
+  run(edit trip, 1)
+  expect trip.temper.upset == before + upset + 21 * mood.touchiness
+  expect trip.letdowns == [:donut] and craved(trip) == [:cookie] and trip.crashes == 0
+  run(edit trip, 35)
+  expect trip.basket == []
+  run(edit trip, 1)
+  expect trip.basket == [:treat(:cookie)] and craved(trip) == []
+}
+
+test "he gets nothing at the old place, though the treat is within reach or another stands there" {
+  var trip = morning(:rested, [:lollipop], [(:lollipop, 1094, 240), (:duck, 954, 300)])
+  park(edit trip, 1024.0, 270.0, facing_north)
+  run(edit trip, 36)
+  expect trip.seat().is_within(arm_length, trip.toddler.layout.place(:lollipop))
+  expect trip.letdowns == [:lollipop] and trip.basket == []
+
+  // It upsets him even while he watches the lobsters.
+  expect trip.toddler.watching == :lobsters and trip.temper.upset == 4000
+}
+
+test "he pines by the place that he remembers, and staring at that doesn't correct him" {
+  var trip = morning(:rested, [:cookie], [(:cookie, 1394, 560)])
+  park(edit trip, 825.0, 430.0, facing_west)
+  run(edit trip, 100)
+  expect trip.toddler.longings(trip.seat()) == [Trouble { cause: :treat(:cookie), size: 19 }]
+  expect trip.toddler.cravings()[0].is_misremembered()
+}
+
+test "a glimpse corrects nothing while he's distracted" {
+  var trip = morning(:rested, [:donut], [(:donut, 1094, 240)])
+  park(edit trip, 1024.0, 420.0, facing_north)
+  run(edit trip, 300)
+  expect trip.toddler.cravings()[0].is_misremembered()
+  run(edit trip, 1)
+  expect not trip.toddler.cravings()[0].is_misremembered()
+}
+
+test "a treat can be seen and grabbed at every spot, and none is in view or near at the door" {
+  spot = each(floor_plan.treat_spots + Treat.all.map(floor_plan.treat_place))
+  var trip = morning(:rested, [], [(:donut, spot.x, spot.y)])
+  expect not trip.cart.gaze().sees(spot, []) and not trip.seat().is_within(170, spot)
+  fetch(edit trip, :treat(:donut))
 }

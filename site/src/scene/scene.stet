@@ -29,7 +29,7 @@ pub view Scene() {
       <Family
         cart={game.drawn_cart}
         basket={game.trip.basket}
-        reaching_to={game.trip.reaching_for()?.at}
+        reaching_to={game.trip.reaching_for()?.remembered_at}
       />
       if game.face.words() is some(words) {
         <Speech words={words} seat={game.drawn_cart.position}/>
@@ -54,7 +54,7 @@ view Memories(seat: Vector) {
   for craving in game.trip.toddler.cravings() key craving.treat {
     <polyline
       class="memory"
-      points="{craving.at.x},{craving.at.y} {coordinates(seat)}"
+      points="{craving.remembered_at.x},{craving.remembered_at.y} {coordinates(seat)}"
       stroke-width={3 + craving.strength() / 200}
     />
   }
