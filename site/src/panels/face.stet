@@ -28,7 +28,7 @@ view Eyes(expression: Expression) {
   match expression {
     :content => <path stroke-width="8" d="M-15 2h0M15 2h0"/>
     :curious => <WideEyes glance={0}/>
-    :wanting(_) | :whining => {
+    :wanting(_) | :let_down(_) | :whining => {
       <WideEyes glance={0}/>
       <path d="M-25-8L-9-14M25-8L9-14"/>
     }
@@ -54,7 +54,7 @@ view Mouth(expression: Expression) {
     :content => <path fill="none" d="M-9 20Q0 28 9 20"/>
     :curious => <ellipse fill="#8f2440" cy="25" rx="5" ry="6"/>
     :wanting(_) => <path fill="#8f2440" d="M-12 31Q-11 17 0 17T12 31Q0 27-12 31Z"/>
-    :whining | :dizzy => <path fill="none" d="M-13 27q4-7 9-3t8 0t9 3"/>
+    :let_down(_) | :whining | :dizzy => <path fill="none" d="M-13 27q4-7 9-3t8 0t9 3"/>
     :innocent => <circle fill="#8f2440" cx="-7" cy="24" r="3"/>
     :delighted(_) => <path fill="#8f2440" d="M-14 16H14Q12 33 0 33T-14 16Z"/>
     :screaming => {

@@ -2,7 +2,7 @@
 import html
 import ../rules/cart { Steering }
 import ../rules/goods { Grocery, Item, Treat }
-import ../rules/trip { facing_west, fetch, park, run_until, trip_for }
+import ../rules/trip { facing_west, fetch, morning, park, run, run_until, trip_for }
 import ../rules/vector { Vector }
 
 // The text of each row in one part of the receipt.
@@ -119,4 +119,14 @@ test "a calm trip's receipt has no near tantrums and no meltdown" {
   expect printed(trip, "Near tantrums") == ["None"] and printed(trip, "Meltdown") == []
   expect printed(trip, "Driving") == ["Time in store 0:02", "Pirouettes 0", "Crashes 0"]
   expect Printout.html(trip).text().contains("Thank you. Come again!")
+}
+
+test "a near tantrum or a meltdown is blamed on a treat that was gone, which isn't charged for" {
+  (percent, part) = each((60, "Near tantrums"), (90, "Meltdown"))
+  var trip = morning(:overtired, [:donut], [(:donut, 1394, 560)])
+  run_until(edit trip, it => it.temper.percent() >= percent)
+  park(edit trip, 474.0, 170.0, facing_west)
+  run(edit trip, 36)
+  expect printed(trip, part) == ["Donut was gone {clock(trip.ticks)}"]
+  expect printed(trip, "Secretly grabbed") == ["None"]
 }

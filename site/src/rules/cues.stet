@@ -10,7 +10,8 @@ pub fn cues_between(before: Trip, after: Trip) -> List<Cue> {
 fn tally(trip: Trip, cue: Cue) -> Int {
   match cue {
     :picked => trip.basket.count(it => it is :grocery(_))
-    :craved => trip.toddler.temptations.count(it => it.feeling is not :curious(_))
+    :craved =>
+      trip.toddler.temptations.count(it => it.feeling is not :curious(_)) + trip.letdowns.size
     :distracted => Int(trip.toddler.watching is not none)
     :crashed => trip.crashes
     :whimpered => trip.temper.near_tantrums.size

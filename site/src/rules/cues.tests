@@ -1,5 +1,5 @@
 import ./cart { Steering }
-import ./trip { facing_east, facing_north, facing_west, park, trip_for }
+import ./trip { facing_east, facing_north, facing_west, morning, park, trip_for }
 import ./vector { Vector }
 
 test "a craving, a whimper and a scream are each heard once, and a grab isn't heard at all" {
@@ -35,4 +35,12 @@ test "a crash, a distraction, a pick and the till are each heard once" {
   expect listen(edit trip) == [:picked]
   park(edit trip, 1420.0, 780.0, facing_east)
   expect listen(edit trip) == [:paid]
+}
+
+test "a craving is heard even on the tick that another ends with him coming up empty" {
+  var trip = morning(:rested, [:cookie], [(:cookie, 1394, 560), (:duck, 734, 540)])
+  park(edit trip, 825.0, 540.0, facing_west)
+  for _ in 0..6 { trip.tick(Steering {}) }
+  park(edit trip, 800.0, 465.0, -1.0)
+  expect listen(edit trip) == [:craved] and trip.letdowns == [:cookie]
 }

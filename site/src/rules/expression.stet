@@ -7,6 +7,7 @@ pub type Expression =
   | content
   | curious
   | wanting(Treat)
+  | let_down(Treat)
   | whining
   | screaming
   | delighted(Distraction)
@@ -18,6 +19,12 @@ pub fn expression_on(trip: Trip) -> Expression {
   if trip.temper.meltdown is not none { return :screaming }
   if trip.has_paid {
     return if trip.basket.any(it => it is :treat(_)) { :innocent } else { :content }
+  }
+
+  // He says so even if he's already reaching for something else.
+  if trip.recent_grasp() is some(:missed(treat))
+      and not toddler.cravings().any(it => it.treat == treat) {
+    return :let_down(treat)
   }
 
   if trip.reaching_for() is some(craving) { return :wanting(craving.treat) }
@@ -39,6 +46,7 @@ pub fn Expression.words(self) -> Text? {
     :content => none
     :curious => "Ooh?"
     :wanting(treat) => "{treat.cry}!".upper_ascii()
+    :let_down(treat) => "{treat.cry} all gone!"
     :whining => "Go hooome!"
     :screaming => "WAAAAAH!"
     :delighted(distraction) => "{distraction.cry}!"

@@ -1,5 +1,7 @@
 import ./cart { Steering }
-import ./trip { facing_east, facing_north, facing_west, fetch, park, run, run_until, trip_for }
+import ./trip {
+  facing_east, facing_north, facing_west, fetch, morning, park, run, run_until, trip_for,
+}
 
 fn says(trip: Trip) -> Text { expression_on(trip).words() else "" }
 
@@ -47,4 +49,35 @@ test "spinning makes him queasy, and in the end he screams" {
   expect says(trip) == "Urp…"
   run_until(edit trip, it => it.is_over(), steering: Steering { twist: 1.0 })
   expect says(trip) == "WAAAAAH!"
+}
+
+test "he says for two seconds that a treat was gone" {
+  var trip = morning(:rested, [:cookie], [(:cookie, 1394, 560)])
+  park(edit trip, 800.0, 430.0, facing_west)
+  run(edit trip, 35)
+  expect says(trip) == "TOOKIE!"
+  run(edit trip, 120)
+  expect says(trip) == "Tookie all gone!"
+  run(edit trip, 1)
+  expect says(trip) == ""
+}
+
+test "he says that one treat was gone while he reaches for the next, until he has that" {
+  var trip = morning(:rested, [:lollipop, :gummy_bear], [(:lollipop, 1394, 560)])
+  park(edit trip, 1024.0, 312.0, facing_north)
+  run(edit trip, 71)
+  expect trip.reaching_for()?.treat == :gummy_bear and says(trip) == "Wolly all gone!"
+  run(edit trip, 1)
+  expect trip.basket == [:treat(:gummy_bear)] and says(trip) == "Lobsta!"
+}
+
+test "once he craves a treat again, he stops saying that it's gone" {
+  var trip = morning(:rested, [:cookie], [(:cookie, 734, 540)])
+  park(edit trip, 800.0, 430.0, facing_east)
+  run(edit trip, 36)
+  park(edit trip, 825.0, 540.0, facing_west)
+  run(edit trip, 41)
+  expect says(trip) == "Tookie all gone!"
+  run(edit trip, 1)
+  expect says(trip) == "TOOKIE!"
 }

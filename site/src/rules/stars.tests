@@ -1,7 +1,7 @@
 import ./autopilot { shop }
 import ./cart { Steering }
 import ./temper { Mood }
-import ./trip { facing_east, park, run, run_until, trip_for }
+import ./trip { facing_east, morning, park, run, run_until, trip_for }
 import ./vector { Vector }
 
 fn played(seed: Int, mood: Mood, is_careful: Bool) -> Trip {
@@ -50,4 +50,14 @@ test "a trip of exactly a minute isn't under a minute" {
   park(edit trip, 1420.0, 780.0, facing_east)
   run_until(edit trip, it => it.has_paid)
   expect trip.ticks == ticks and stars_for(trip).has(:quick) == is_quick
+}
+
+test "a craving that he woke with costs a star, even if it ends with him coming up empty" {
+  (x, letdowns) = each((170.0, 0), (800.0, 1))
+  var trip = morning(:rested, [:cookie], [(:cookie, 1394, 560)], list: [])
+  park(edit trip, x, 430.0, facing_east)
+  run(edit trip, 36)
+  park(edit trip, 1420.0, 780.0, facing_east)
+  run_until(edit trip, it => it.has_paid)
+  expect trip.letdowns.size == letdowns and stars_for(trip) == [:finished, :calm, :thrifty, :quick]
 }
