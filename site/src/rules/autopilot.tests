@@ -54,14 +54,52 @@ fn go_round(edit stops: List<Stop>, to: Vector) {
 pub fn shop(edit trip: Trip, is_careful: Bool) {
   stops = route(trip.list)
   for i, stop in stops {
-    while not trip.is_over() and (i == stops.size - 1 or not has_finished(trip, stop)) {
-      cart = trip.cart
-      push = (stop.at - cart.position - cart.velocity * 0.25) / 20.0
-      twist = if is_careful { (safest_turn(trip) - cart.spin * 0.1) * 4.0 } else { 0.0 }
-      for _ in 0..4 { trip.tick(Steering { push, twist }) }
-    }
+    go_to(edit trip, stop, i == stops.size - 1, it => if is_careful { twist_for(it, safest_turn(it)) } else { 0.0 })
   }
 }
+
+// Forethought is slow, so it's kept for the few trips that need it.
+pub fn shop_carefully(edit trip: Trip) {
+  var tried = copy trip
+  shop(edit tried, true)
+  if tried.has_paid { trip = tried } else { shop_with_forethought(edit trip) }
+}
+
+// This shopper thinks through each leg with the toddler facing each way, and takes the calmest.
+fn shop_with_forethought(edit trip: Trip) {
+  stops = route(trip.list)
+  for i, stop in stops {
+    var best = copy trip
+    go_to(edit best, stop, i == stops.size - 1, it => twist_for(it, safest_turn(it)))
+    for step in -8..8 {
+      var tried = copy trip
+      heading = trip.cart.heading + F64(step) * tau / 16.0
+      go_to(edit tried, stop, i == stops.size - 1, it => twist_for(it, heading - it.cart.heading))
+      if worry(tried) < worry(best) { best = tried }
+    }
+
+    trip = best
+  }
+}
+
+fn worry(trip: Trip) -> Int {
+  if trip.temper.meltdown is not none { return 1_000_000 }
+  if trip.has_paid { return 0 }
+  trip.temper.boredom + trip.temper.upset / 2 + trip.toddler.temptations.sum(it => {
+    if it.feeling is :curious(interest) { 20 * interest } else { 15_000 * Int(it.is_craved()) }
+  })
+}
+
+fn go_to(edit trip: Trip, stop: Stop, is_last: Bool, twist_at: fn(Trip) -> F64) {
+  while not trip.is_over() and (is_last or not has_finished(trip, stop)) {
+    cart = trip.cart
+    push = (stop.at - cart.position - cart.velocity * 0.25) / 20.0
+    twist = twist_at(trip)
+    for _ in 0..4 { trip.tick(Steering { push, twist }) }
+  }
+}
+
+fn twist_for(trip: Trip, turn: F64) -> F64 { (turn - trip.cart.spin * 0.1) * 4.0 }
 
 fn has_finished(trip: Trip, stop: Stop) -> Bool {
   if stop.picks is some(grocery) { return trip.basket.has(:grocery(grocery)) }

@@ -75,7 +75,7 @@ pub fn Trip.waking_with(memories: [Memory], list: [Grocery], mood: Mood, layout:
 }
 
 // The birthday candles are on every list, since they're halfway down the candy aisle.
-fn shopping_list(seed: Int) -> List<Grocery> {
+pub fn shopping_list(seed: Int) -> List<Grocery> {
   var rng = random.new(seed)
   chosen = rng.sample(Grocery.all.filter(it => it != :candles), list_size - 1)
   Grocery.all.filter(it => it == :candles or chosen.has(it))

@@ -1,0 +1,140 @@
+import ./autopilot { shop_carefully }
+import ./cart { Steering }
+import ./craving { Temptation }
+import ./floor_plan { Distraction, treat_place }
+import ./geometry { Point }
+import ./goods { Treat }
+import ./trip { facing_north, facing_west, fetch, morning, park, park_facing, run, run_until }
+
+pub fn start_day(week: Week) -> Trip { week.todays_trip() else panic("the week is over") }
+
+// In the corner by the door he can see no treats, and spinning there soon ends the day.
+pub fn melt_down(edit trip: Trip) {
+  park(edit trip, 48.0, 850.0, facing_west)
+  run_until(edit trip, it => it.is_over(), steering: Steering { twist: 1.0 })
+}
+
+pub fn finish(edit week: Week, trip: Trip) { expect week.end_day(copy week, trip) }
+
+// This skips to a day, on which he wakes craving these treats where they stood the day before.
+pub fn week_on(day: Weekday, seed: Int, cravings: [Treat] = []) -> Week {
+  yesterday = layout_on(Weekday.all[max(Int(day) - 1, 0)], seed)
+  Week {
+    seed,
+    days: List.filled(Int(day), Day { basket: [], stars: 0, ticks: 0 }),
+    memories: cravings.map(treat => Memory { treat, at: yesterday.place(treat), ticks_seen: 42 }),
+  }
+}
+
+fn feelings_for(trip: Trip, treat: Treat) -> Temptation { trip.toddler.temptations[Int(treat)] }
+fn strength(trip: Trip, treat: Treat) -> Int { feelings_for(trip, treat).strength() }
+
+fn stare_at(edit trip: Trip, treat: Treat, ticks: Int) {
+  if treat == :duck {
+    // From straight in front of it, he'd see the ice cream too.
+    park(edit trip, 1420.0, 170.0, -0.7)
+  } else {
+    park_facing(edit trip, trip.toddler.layout.place(treat))
+  }
+
+  run(edit trip, ticks)
+}
+
+test "a week is five days, each with its own mood and list, and a meltdown ends only one" (
+  seed: Int,
+) {
+  var week = Week(seed), trips = List<Trip>()
+  while week.todays_trip() is some(fresh) {
+    var trip = copy fresh
+    trips.push(fresh)
+    melt_down(edit trip)
+    finish(edit week, trip)
+  }
+
+  expect trips.map(it => it.temper.mood) == [:rested, :rested, :hungry, :hungry, :overtired]
+  expect Set.of(trips.map(it => it.list)).size == 5
+  expect trips.all(it => Set.of(it.list).size == 9 and it.list.has(:candles))
+  expect week.days.map(it => it.stars) == [0, 0, 0, 0, 0]
+
+  stores = trips.map(trip => trip.toddler.temptations.map(it => it.at))
+  expect stores[0] == Treat.all.map(treat_place)
+  for day in 1..5 {
+    expect stores[day].count(spot => not stores[day - 1].has(spot)) >= 8
+  }
+}
+
+test "no two weeks have the same Tuesday" {
+  stores = List.filled_by(100, seed => Treat.all.map(it => layout_on(:tuesday, seed).place(it)))
+  expect Set.of(stores).size == 100
+}
+
+test "after Monday's meltdown he wakes with just his two strongest cravings, and all else afresh" {
+  var week = Week(0), monday = start_day(week)
+  park(edit monday, 1024.0, 180.0, facing_north)
+  run(edit monday, 100)
+  fetch(edit monday, :treat(:gumballs))
+  park(edit monday, 48.0, 850.0, facing_west)
+  run_until(edit monday, it => it.temper.percent() == 97)
+  for (treat, ticks) in [(Treat.duck, 42), (:soda, 49), (:cookie, 42), (:donut, 42)] {
+    stare_at(edit monday, treat, ticks)
+  }
+
+  // With four cravings, he has 21 ticks of patience left when he turns to the balloon.
+  park(edit monday, 48.0, 850.0, facing_west)
+  run_until(edit monday, it => it.temper.boredom >= 100_000 - 21 * 15)
+  stare_at(edit monday, :balloon, 21)
+  expect monday.is_over() and feelings_for(monday, :balloon).feeling == :curious(126)
+  (donut, cookie, soda, duck) = (
+    strength(monday, :donut),
+    strength(monday, :cookie),
+    strength(monday, :soda),
+    strength(monday, :duck),
+  )
+  expect donut > cookie and cookie == soda and soda > duck > 0
+
+  finish(edit week, monday)
+  tuesday = start_day(week)
+  expect week.days.map(it => it.stars) == [0]
+    and tuesday.temper.fuss() == 0
+    and tuesday.basket == []
+  for it in tuesday.toddler.temptations {
+    expect it.feeling == if it.treat is :donut | :cookie { :craving(400) } else { :curious(0) }
+  }
+
+  expect Distraction.all.all(it => tuesday.toddler.novelty_left(it) == 300)
+}
+
+test "a craving that he never sees on Tuesday is still at Monday's place on Wednesday" {
+  var week = Week(0)
+  for day in [Weekday.monday, :tuesday] {
+    var trip = start_day(week)
+    if day == :monday { stare_at(edit trip, :duck, 42) }
+    expect feelings_for(trip, :duck).is_misremembered() == (day == :tuesday)
+    melt_down(edit trip)
+    finish(edit week, trip)
+  }
+
+  expect start_day(week).toddler.cravings().map(it => (it.treat, it.remembered_at))
+    == [(:duck, Point { x: 1354, y: 228 })]
+}
+
+test "a day counts once, when it's over, and only in the week that it began in" {
+  var week = Week(0), other = Week(1), trip = start_day(week)
+  monday = copy week
+  expect not week.end_day(monday, trip)
+  melt_down(edit trip)
+  expect week.end_day(monday, trip) and not week.end_day(monday, trip) and week.days.size == 1
+  expect not other.end_day(monday, trip) and other == Week(1)
+}
+
+test "a careful shopper can finish any day, whatever he wakes up craving" (
+  seed: Int,
+  day: Weekday,
+  one: Treat,
+  other: Treat,
+) {
+  set_time_limit(120s)
+  var trip = start_day(week_on(day, seed, cravings: if day == :monday { [] } else { [one, other] }))
+  shop_carefully(edit trip)
+  expect trip.has_paid
+}
