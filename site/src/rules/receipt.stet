@@ -45,4 +45,11 @@ pub fn ring_up(cart: [Item]) -> Receipt {
   Receipt { purchases, grabbed, subtotal, tax, total: subtotal + tax }
 }
 
+pub fn Receipt.treats_with_tax(self) -> Usd {
+  // It's everything on the receipt but the groceries.
+  claim result.units == @total.units - @purchases.sum(it => it.price.units)
+
+  Usd.units(cents(@grabbed)) + @tax
+}
+
 fn cents(lines: [Line]) -> Int { lines.sum(it => it.price.units) }
