@@ -1,14 +1,17 @@
 // The trip that's being played, and the loop that moves it on.
 import storage
 import ./controls
-import ./rules/cart { Cart }
+import ./rules/cart { Cart, Steering }
 import ./rules/cues { cues_between }
 import ./rules/expression { expression_on }
+import ./rules/receipt { ring_up }
 import ./rules/records { Record, Records, StarCount }
 import ./rules/stars { stars_for }
+import ./rules/statement { Statement }
 import ./rules/temper { Mood }
 import ./rules/ticks { ticks_per_second }
 import ./rules/trip { Trip }
+import ./rules/week { Week }
 import ./sound
 
 const tick_ms = 1000.0 / F64(ticks_per_second)
@@ -30,6 +33,20 @@ live saved_records = storage.slot("candy-aisle-records", Records {})
 pub live bests = @saved_records.value
 pub var is_new_best = false
 
+// The week has a slot of its own, so that damage to it costs no records.
+live saved_week = storage.slot<Week?>("candy-aisle-week", none)
+pub live unfinished_week = @saved_week.value
+
+// This is the week as it was when today's trip began. A single trip has none.
+var morning: Week? = none
+pub live today = @morning?.today()
+pub live is_waiting = @today is not none and @trip.ticks == 0
+
+pub live money_left =
+  Statement(@morning?.days else []).money_left - ring_up(@trip.basket).treats_with_tax()
+
+pub var is_uncounted = false
+
 // Frames fall between ticks, so the cart is drawn part of the way from where it last was.
 var previous_cart = @trip.cart
 var spare_ms = 0.0
@@ -46,7 +63,12 @@ fn blend(from: Cart, to: Cart, share: F64) -> Cart {
 fn new_seed() -> Int { Random.below(1_000_000) }
 
 fn return_to_entrance() {
-  @trip = Trip(@seed, @mood)
+  @morning = none
+  set_out(Trip(@seed, @mood))
+}
+
+fn set_out(take fresh: Trip) {
+  @trip = fresh
   @previous_cart = @trip.cart
   @spare_ms = 0.0
 }
@@ -64,6 +86,19 @@ pub fn new_trip() {
 
 pub fn start() {
   return_to_entrance()
+  resume()
+}
+
+pub fn start_week() {
+  @saved_week.set(Week(new_seed()))
+  continue_week()
+}
+
+pub fn continue_week() {
+  @saved_week.read_again()
+  week = @saved_week.value else return new_trip()
+  set_out(week.todays_trip() else return new_trip())
+  @morning = week
   resume()
 }
 
@@ -88,7 +123,8 @@ task play {
     last_frame = now
   }
 
-  @is_new_best = save_if_best()
+  @is_new_best = @morning is none and save_if_best()
+  @is_uncounted = @morning is some(morning) and not save_day(morning, @trip)
   @phase = :leaving
 }
 
@@ -96,6 +132,10 @@ fn save_if_best() -> Bool {
   count = StarCount.of(stars_for(@trip).size) else return false
   record = Record { mood: @mood, stars: count, ticks: @trip.ticks }
   @saved_records.change(it => it.offer(record))
+}
+
+fn save_day(began: Week, ended: Trip) -> Bool {
+  @saved_week.change(it => edit it is some(week) and week.end_day(began, ended))
 }
 
 // The player gets a moment to see how it ended before the receipt covers the store.
@@ -107,6 +147,7 @@ task print_receipt {
 }
 
 fn advance(ms: F64) {
+  if @is_waiting and controls.steering == Steering {} { return }
   before = copy @trip
   @spare_ms += ms
   while @spare_ms >= tick_ms {

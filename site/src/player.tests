@@ -1,26 +1,53 @@
 // Helpers that play the game as a person does: by the keys, and by what's drawn.
-import test_tabs { BrowserTab, css, open_blank_tab, open_tab, wait }
+import json
+import test_tabs { BrowserTab, becomes_true, css, open_blank_tab, open_tab, wait }
 import ./rules/autopilot { route }
 import ./rules/geometry { Point }
 import ./rules/goods { Grocery }
 import ./rules/vector { Vector }
+import ./rules/week { Week }
 
-// This mutes the page, since sound would move the test to Chromium, which is much slower.
 pub fn start_trip(mood: Str = "Just napped", frames_per_second: Int = 60) -> BrowserTab {
-  tab = open_tab("/")
-  tab.set_frame_rate(frames_per_second)
-  tab.store(:local, "candy-aisle-muted", "true")
+  tab = open_muted(frames_per_second: frames_per_second)
   tab.click(mood)
   tab.click("Start shopping")
   tab
 }
 
-pub fn start_on_phone() -> BrowserTab {
+// Sound would move the test to Chromium, which is much slower.
+pub fn open_muted(frames_per_second: Int = 10) -> BrowserTab {
+  tab = open_tab("/")
+  tab.set_frame_rate(frames_per_second)
+  tab.store(:local, "candy-aisle-muted", "true")
+  tab
+}
+
+pub fn continue_from(tab: BrowserTab, week: Week) {
+  tab.store(:local, "candy-aisle-week", json.encode(week))
+  tab.click("Continue")
+}
+
+pub fn spin_until(tab: BrowserTab, is_done: fn() -> Bool) {
+  tab.key_down("e")
+  expect becomes_true(30s, is_done)
+  tab.key_up("e")
+}
+
+pub fn printed(tab: BrowserTab, part: Str) -> List<Text> {
+  tab.texts(css("[aria-label='{part}'] li"))
+}
+
+pub fn open_on_phone() -> BrowserTab {
   tab = open_blank_tab()
   tab.add_touch_screen()
   tab.resize(390, 780)
   tab.visit("/")
   tab.set_frame_rate(10)
+  tab
+}
+
+pub fn start_on_phone() -> BrowserTab {
+  tab = open_on_phone()
   tab.tap("Start shopping")
   tab
 }

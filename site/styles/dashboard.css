@@ -98,6 +98,19 @@
 .corner button { flex: none; border: 0; background: #4a3857; color: var(--paper); }
 .clock { font-size: 26px; font-weight: 800; font-variant-numeric: tabular-nums; }
 
+.today {
+  display: flex;
+  grid-column: 1 / -1;
+  justify-content: center;
+  gap: 1.1em;
+  margin: 0;
+  font-size: 15px;
+  line-height: 1.1;
+  white-space: nowrap;
+}
+
+.today .overspent { color: #ff9cc8; }
+
 @media (prefers-reduced-motion: no-preference) {
   .face.screaming { animation: wiggle 0.12s 24 alternate; }
 }
@@ -118,6 +131,7 @@
 
   .shopping-list .item-icon { width: 100%; }
   .clock { font-size: 18px; }
+  .today { font-size: 12px; }
 }
 
 @media (max-width: 374px) {

@@ -25,6 +25,7 @@ dialog::backdrop { background: #2a1d3399; backdrop-filter: none; }
 .poster button { height: auto; padding: 10px 18px; font-size: 15px; font-weight: 700; }
 .poster button.big { padding: 13px 40px; font-size: 19px; }
 .choices { display: flex; flex-wrap: wrap; justify-content: center; gap: 10px; }
+.week-note { display: flex; align-items: center; gap: 10px; }
 
 .welcome { width: min(720px, 100vw - 20px); }
 .title { display: flex; align-items: center; gap: 16px; }
@@ -97,6 +98,7 @@ dialog::backdrop { background: #2a1d3399; backdrop-filter: none; }
 
 @media (max-width: 620px) {
   .poster { gap: 12px; padding: 28px 14px 16px; font-size: 14px; }
+  .poster button.big { padding-inline: 10px; font-size: 15px; }
   .pitch { font-size: 15px; }
   .lessons { grid-template-columns: 1fr; gap: 8px; }
 

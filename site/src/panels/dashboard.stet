@@ -1,6 +1,7 @@
 // The bar above the store: how he's doing, what he wants, and what's left to buy.
 import icons { Icon }
 import ../game
+import ../rules/statement { balance }
 import ../rules/ticks { clock }
 import ../scene/goods_art { ItemIcon }
 import ../sound
@@ -28,6 +29,16 @@ pub view Dashboard() {
         <Icon name={icons.pause}/>
       </button>
     </div>
+    if game.today is some(day) {
+      <p class="today">
+        <b>{day.label}</b>
+        <span>{day.mood.label}</span>
+        <span class.overspent={game.money_left < 0.00}>
+          <span class="wide-only">"Treat money: "</span>
+          <b class="money">{balance(game.money_left)}</b>
+        </span>
+      </p>
+    }
   </header>
 }
 

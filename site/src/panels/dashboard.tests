@@ -1,8 +1,10 @@
 import test_tabs { BrowserTab, becomes_true, css, wait }
 import ../player {
-  drive_to, facing_south, facing_west, hold, screen_sizes, start_on_phone, start_trip, steer_until,
+  continue_from, open_on_phone, drive_to, facing_south, facing_west, hold, screen_sizes,
+  start_on_phone, start_trip, steer_until,
 }
 import ../rules/vector { Vector }
+import ../rules/week { spendthrift_week }
 
 with test_tabs
 
@@ -48,9 +50,11 @@ test "on a small phone that's held sideways, the fuss meter's figure isn't cut o
 
 fn fits(tab: BrowserTab, width: Int, height: Int) -> Bool {
   tab.resize(width, height)
-  boxes = tab.bounding_boxes(css(".dashboard :is(.face, .fuss, .cravings, ul, .clock, button)"))
+  boxes = tab.bounding_boxes(
+    css(".dashboard :is(.face, .fuss, .cravings, ul, .clock, button, .today > *)")
+  )
   boxes.all(box => boxes.count(other => other.overlaps(box)) == 1)
-    and not tab.overflows_horizontally(css(".dashboard, .fuss, .cravings, .shopping-list"))
+    and not tab.overflows_horizontally(css(".dashboard, .fuss, .cravings, .shopping-list, .today"))
 }
 
 test "on any screen, nothing on the dashboard is cut off or covers anything else" {
@@ -63,5 +67,13 @@ test "on any screen, nothing on the dashboard is cut off or covers anything else
   tab.key_down("e")
   expect becomes_true(60s, () => tab.is_visible("Meltdown!"))
   expect tab.texts(css(".fuss, .cravings")) == ["Fuss 100%", "No cravings"]
+  expect screen_sizes().filter(((width, height)) => not fits(tab, width, height)) == []
+}
+
+test "on any screen, the day and the treat money fit on the dashboard too" {
+  set_time_limit(120s)
+  tab = open_on_phone()
+  continue_from(tab, spendthrift_week(:friday))
+  expect tab.texts(css(".today b")) == ["Friday", "$195.20 overspent"]
   expect screen_sizes().filter(((width, height)) => not fits(tab, width, height)) == []
 }

@@ -26,6 +26,9 @@ pub view Ending() {
       // A phone has no room for the receipt beside this, and it can be longer than the screen.
       <p class="total">"Total ${ring_up(game.trip.basket).total}"</p>
       if game.is_new_best { <p class="new-best">"Your best yet in this mood!"</p> }
+      if game.is_uncounted {
+        <p role="alert">"Your week has moved on in another tab, so this trip doesn't count."</p>
+      }
       if not game.trip.has_paid {
         <p>"You pay for what you have, and flee. Only a finished trip earns stars."</p>
       }
@@ -44,7 +47,11 @@ pub view Ending() {
         }
       </div>
       <div class="choices">
-        <button class="primary" on.click={game.start()}>"Same list again"</button>
+        if game.today is none {
+          <button class="primary" on.click={game.start()}>"Same list again"</button>
+        } else {
+          <button class="primary" on.click={game.continue_week()}>"Next day"</button>
+        }
         <button on.click={game.new_trip()}>"New trip"</button>
       </div>
     </div>

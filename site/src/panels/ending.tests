@@ -1,13 +1,11 @@
 import test_tabs { BrowserTab, becomes_true, css, wait }
 import ../player {
-  do_the_shopping, drive_to, facing_south, facing_west, hold, screen_sizes, start_on_phone,
-  start_trip, steer_until,
+  do_the_shopping, drive_to, facing_south, facing_west, hold, printed, screen_sizes, spin_until,
+  start_on_phone, start_trip, steer_until,
 }
 import ../rules/vector { Vector }
 
 with test_tabs
-
-fn printed(tab: BrowserTab, part: Str) -> List<Text> { tab.texts(css("[aria-label='{part}'] li")) }
 
 test "a whole trip ends in a receipt for what's in the cart, and a saved record" {
   set_time_limit(480s)
@@ -60,12 +58,6 @@ test "a meltdown prints a receipt too, and the same list can be tried again" {
   wait(1500ms)
   expect tab.texts(css(".shopping-list li")) == list and tab.count(css(".basket *")) == 0
   expect tab.texts(css(".fuss, .clock")) == ["Fuss 2%", "0:01"]
-}
-
-fn spin_until(tab: BrowserTab, is_done: fn() -> Bool) {
-  tab.key_down("e")
-  expect becomes_true(30s, is_done)
-  tab.key_up("e")
 }
 
 test "a trip with two grabs and two near tantrums has them all on its receipt" {

@@ -29,8 +29,29 @@ pub view Welcome() {
         </button>
       }
     </div>
-    <button class="primary big" autofocus on.click={game.start()}>"Start shopping"</button>
+    <div class="choices">
+      <button class="primary big" autofocus on.click={game.start()}>"Start shopping"</button>
+      <button class="big" on.click={game.start_week()}>"Shop a week"</button>
+    </div>
+    <WeekNote/>
   </Modal>
+}
+
+view WeekNote() {
+  if game.unfinished_week is some(week) {
+    <p class="week-note">
+      if week.today() is some(day) {
+        "It's {day.label} in your week."
+      } else {
+        "Your statement is ready."
+      }
+      <button on.click={game.continue_week()}>"Continue"</button>
+    </p>
+  } else {
+    <p class="week-note">
+      "In a week, the treats move each night, and he remembers where they were."
+    </p>
+  }
 }
 
 table mood_face(mood: Mood) -> Expression {

@@ -54,7 +54,11 @@ fn go_round(edit stops: List<Stop>, to: Vector) {
 pub fn shop(edit trip: Trip, is_careful: Bool) {
   stops = route(trip.list)
   for i, stop in stops {
-    go_to(edit trip, stop, i == stops.size - 1, it => if is_careful { twist_for(it, safest_turn(it)) } else { 0.0 })
+    go_to(edit trip, stop, i == stops.size - 1, it => if is_careful {
+      twist_for(it, safest_turn(it))
+    } else {
+      0.0
+    })
   }
 }
 

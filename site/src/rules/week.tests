@@ -26,6 +26,16 @@ pub fn week_on(day: Weekday, seed: Int, cravings: [Treat] = []) -> Week {
   }
 }
 
+// On each of the days so far, he grabbed everything in the store.
+pub fn spendthrift_week(day: Weekday) -> Week {
+  basket = Grocery.all[..9].map(it => Item.grocery(it)) + Treat.all.map(it => Item.treat(it))
+  Week {
+    seed: 0,
+    days: List.filled(Int(day), Day { basket, stars: 2, ticks: 14_000 }),
+    memories: [],
+  }
+}
+
 fn feelings_for(trip: Trip, treat: Treat) -> Temptation { trip.toddler.temptations[Int(treat)] }
 fn strength(trip: Trip, treat: Treat) -> Int { feelings_for(trip, treat).strength() }
 

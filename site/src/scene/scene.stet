@@ -31,7 +31,9 @@ pub view Scene() {
         basket={game.trip.basket}
         reaching_to={game.trip.reaching_for()?.remembered_at}
       />
-      if game.face.words() is some(words) {
+      if game.is_waiting {
+        <Speech words="Steer to start" seat={game.drawn_cart.position}/>
+      } else if game.face.words() is some(words) {
         <Speech words={words} seat={game.drawn_cart.position}/>
       }
     </svg>

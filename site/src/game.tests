@@ -1,0 +1,150 @@
+// These play a week on the page.
+import test_tabs { BrowserTab, css, open_tab, wait }
+import ./player {
+  continue_from, drive_to, facing_south, facing_west, hold, open_muted, place_of, printed,
+  spin_until, steer_until,
+}
+import ./rules/floor_plan { treat_place }
+import ./rules/geometry { Point }
+import ./rules/goods { Treat }
+import ./rules/vector { Vector }
+import ./rules/week { Weekday, start_day, week_on }
+
+with test_tabs
+
+fn heading(tab: BrowserTab) -> List<Text> { tab.texts(css(".today > :not(:last-child), .money")) }
+
+fn end_the_day(tab: BrowserTab) {
+  tab.set_frame_rate(10)
+  spin_until(tab, () => tab.count(css(".receipt")) == 1)
+}
+
+fn spots(tab: BrowserTab) -> List<Point> {
+  Treat.all.map(it => place_of(tab, ".treat[data-name='{it.label}']").rounded())
+}
+
+// This is all that sets one day apart from another.
+fn setting(tab: BrowserTab) -> (List<Text>, List<Point>) {
+  (heading(tab) + tab.texts(css(".shopping-list li, .craving")), spots(tab))
+}
+
+fn place_on(day: Weekday, week_seed: Int, treat: Treat) -> Point {
+  start_day(week_on(day, week_seed)).toddler.layout.place(treat)
+}
+
+// This finds a week in which a treat is at its Monday place on a later day.
+fn seed_that_leaves(treat: Treat, day: Weekday) -> Int {
+  var tried = 0
+  while place_on(day, tried, treat) != treat_place(treat) { tried += 1 }
+  tried
+}
+
+fn grab_at_the_front(tab: BrowserTab, x: F64, label: Str) {
+  drive_to(tab, x, 700.0, facing_west)
+  steer_until(tab, Vector { x, y: 770.0 }, facing_south, () => {
+    tab.count(css(".basket [data-item={label}]")) == 1
+  })
+}
+
+test "a week begins on Monday, and nothing runs until the first slide or spin" {
+  tab = open_muted()
+  tab.click("Skipped his nap")
+  tab.click("Shop a week")
+  tab.press("x")
+  wait(10s)
+  expect heading(tab) == ["Monday", "Just napped", "$10.00 left"]
+  expect spots(tab) == Treat.all.map(treat_place)
+  expect tab.texts(css(".fuss, .clock, .speech")) == ["Fuss 0%", "0:00", "Steer to start"]
+
+  hold(tab, each("up", "q"), 150ms)
+  wait(5s)
+  expect tab.texts(css(".fuss, .clock, .speech")) == ["Fuss 2%", "0:05"]
+}
+
+test "a grab comes out of the treat money once, and the next day has its own list and store" {
+  set_time_limit(120s)
+  tab = open_muted(frames_per_second: 20)
+  tab.click("Shop a week")
+  (list, store) = (tab.texts(css(".shopping-list li")), spots(tab))
+  grab_at_the_front(tab, 410.0, "Balloon")
+  expect heading(tab) == ["Monday", "Just napped", "$4.61 left"]
+
+  // Here the pinwheel would keep calming him.
+  drive_to(tab, 130.0, 760.0, facing_south)
+  end_the_day(tab)
+  expect heading(tab) == ["Monday", "Just napped", "$4.61 left"]
+  expect printed(tab, "Sums").last() == "Total $5.39" and not tab.is_visible("Same list again")
+
+  tab.click("Next day")
+  wait(2s)
+  expect heading(tab) == ["Tuesday", "Just napped", "$4.61 left"]
+  expect tab.texts(css(".fuss, .clock")) == ["Fuss 0%", "0:00"] and tab.count(css(".basket *")) == 0
+  expect tab.texts(css(".shopping-list li")) != list
+  expect spots(tab).count(it => not store.has(it)) >= 8
+}
+
+test "a reload keeps each day that has ended, and starts an unfinished one again" {
+  set_time_limit(120s)
+  tab = open_muted(frames_per_second: 20)
+  continue_from(tab, week_on(:wednesday, seed_that_leaves(:soda, :thursday), cravings: [
+    :duck, :dinosaur,
+  ]))
+  end_the_day(tab)
+  tab.reload()
+  expect tab.has_text(css(".week-note"), "It's Thursday in your week.")
+  tab.click("Continue")
+  thursday = setting(tab)
+  expect heading(tab) == ["Thursday", "Before lunch", "$10.00 left"]
+  expect tab.count(css(".craving")) == 2
+
+  grab_at_the_front(tab, 780.0, "Soda")
+  expect heading(tab).last() == "$8.07 left"
+  tab.reload()
+  tab.click("Continue")
+  expect setting(tab) == thursday and tab.count(css(".basket *")) == 0
+}
+
+test "a single trip between two days plays as ever, and leaves the week alone" {
+  set_time_limit(120s)
+  tab = open_muted()
+  continue_from(tab, week_on(:friday, 0, cravings: [:duck]))
+  friday = setting(tab)
+  tab.click("Pause")
+  tab.click("Abandon the cart")
+  tab.click("Start shopping")
+  wait(5500ms)
+  expect heading(tab) == [] and spots(tab) == Treat.all.map(treat_place)
+  expect tab.texts(css(".fuss, .cravings, .clock")) == ["Fuss 2%", "No cravings", "0:05"]
+
+  end_the_day(tab)
+  expect tab.is_visible("Same list again") and not tab.is_visible("Next day")
+  tab.click("New trip")
+  tab.click("Continue")
+  expect setting(tab) == friday
+}
+
+test "when two tabs play the same day, only the first to end it counts" {
+  set_time_limit(120s)
+  (first, second) = (open_muted(), open_muted())
+  continue_from(first, week_on(:wednesday, 0))
+  second.click("Continue")
+  second.key_down("e")
+  wait(2s)
+  end_the_day(first)
+  notice = "Your week has moved on in another tab, so this trip doesn't count."
+  expect first.is_visible(notice) and not second.is_visible(notice)
+  for tab in [first, second] {
+    tab.click("Next day")
+    expect heading(tab).first() == "Thursday"
+  }
+}
+
+test "with storage full, the week goes on until a reload" {
+  set_time_limit(120s)
+  tab = open_muted()
+  tab.set_storage_full(true)
+  tab.click("Shop a week")
+  end_the_day(tab)
+  tab.click("Next day")
+  expect heading(tab).first() == "Tuesday"
+}
