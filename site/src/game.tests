@@ -8,7 +8,7 @@ import ./rules/floor_plan { treat_place }
 import ./rules/geometry { Point }
 import ./rules/goods { Treat }
 import ./rules/vector { Vector }
-import ./rules/week { Weekday, start_day, week_on }
+import ./rules/week { seed_that_puts, week_on }
 
 with test_tabs
 
@@ -26,17 +26,6 @@ fn spots(tab: BrowserTab) -> List<Point> {
 // This is all that sets one day apart from another.
 fn setting(tab: BrowserTab) -> (List<Text>, List<Point>) {
   (heading(tab) + tab.texts(css(".shopping-list li, .craving")), spots(tab))
-}
-
-fn place_on(day: Weekday, week_seed: Int, treat: Treat) -> Point {
-  start_day(week_on(day, week_seed)).toddler.layout.place(treat)
-}
-
-// This finds a week in which a treat is at its Monday place on a later day.
-fn seed_that_leaves(treat: Treat, day: Weekday) -> Int {
-  var tried = 0
-  while place_on(day, tried, treat) != treat_place(treat) { tried += 1 }
-  tried
 }
 
 fn grab_at_the_front(tab: BrowserTab, x: F64, label: Str) {
@@ -86,7 +75,7 @@ test "a grab comes out of the treat money once, and the next day has its own lis
 test "a reload keeps each day that has ended, and starts an unfinished one again" {
   set_time_limit(120s)
   tab = open_muted(frames_per_second: 20)
-  continue_from(tab, week_on(:wednesday, seed_that_leaves(:soda, :thursday), cravings: [
+  continue_from(tab, week_on(:wednesday, seed_that_puts(:soda, :thursday, 780, 834), cravings: [
     :duck, :dinosaur,
   ]))
   end_the_day(tab)

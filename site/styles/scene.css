@@ -23,6 +23,8 @@
 .treat polygon { fill: #ffe3ef; stroke: var(--candy); stroke-width: 3.5; stroke-linejoin: round; }
 .craved polygon { fill: #fff; stroke: #e5156f; stroke-width: 7; }
 .craved .badge-art { scale: 1.25; }
+.ghost-treat polygon { fill: #ffffffd0; stroke: #7a5c96; stroke-width: 3; stroke-dasharray: 5 4; }
+.ghost-treat .inked { opacity: 0.5; }
 .memory { fill: none; stroke: var(--candy); stroke-dasharray: 0 13; stroke-linecap: round; }
 
 .novelty { fill: #1899d6; }

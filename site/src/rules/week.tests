@@ -26,6 +26,12 @@ pub fn week_on(day: Weekday, seed: Int, cravings: [Treat] = []) -> Week {
   }
 }
 
+pub fn seed_that_puts(treat: Treat, day: Weekday, x: Int, y: Int) -> Int {
+  var seed = 0
+  while layout_on(day, seed).place(treat) != Point { x, y } { seed += 1 }
+  seed
+}
+
 // On each of the days so far, he grabbed everything in the store.
 pub fn spendthrift_week(day: Weekday) -> Week {
   basket = Grocery.all[..9].map(it => Item.grocery(it)) + Treat.all.map(it => Item.treat(it))

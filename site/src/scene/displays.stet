@@ -54,6 +54,32 @@ pub view TreatDisplay(temptation: Temptation) {
   </g>
 }
 
+// A ghost stands wherever he remembers a treat that has moved. If another treat or an earlier ghost
+// has that spot, it's drawn smaller and to one side, so that both can be seen.
+pub view Ghosts(temptations: [Temptation]) {
+  for i, temptation in temptations key temptation.treat {
+    if not temptation.is_misremembered() { continue }
+    spot = temptation.remembered_at
+    crowd = temptations.count(it => it.at == spot)
+      + temptations[..i].count(it => it.is_misremembered() and it.remembered_at == spot)
+
+    <g
+      class="ghost-treat"
+      data-name={temptation.treat.label}
+      transform="translate({spot.x} {spot.y})"
+    >
+      <g
+        transform={
+          if crowd == 0 { "scale(1)" } else { "translate({90 - 60 * crowd} -30) scale(0.7)" }
+        }
+      >
+        <polygon points={burst}/>
+        <g transform="scale(1.15)"><ItemArt item={:treat(temptation.treat)}/></g>
+      </g>
+    </g>
+  }
+}
+
 pub view OpenCheckout(ticks: Int) {
   (x, y) = (checkout.left + checkout.width() / 2, checkout.top + checkout.height() / 2)
 

@@ -7,7 +7,7 @@ import ../rules/sight { sight_range }
 import ../rules/ticks { ticks_per_second }
 import ../rules/vector { Vector }
 import ./beam
-import ./displays { GroceryDisplay, OpenCheckout, PickingZones, TreatDisplay }
+import ./displays { Ghosts, GroceryDisplay, OpenCheckout, PickingZones, TreatDisplay }
 import ./exhibits { Exhibit }
 import ./family { Family, Speech }
 import ./fixtures { Store }
@@ -73,6 +73,7 @@ view Displays() {
   for temptation in game.trip.toddler.temptations key temptation.treat {
     <TreatDisplay temptation={temptation}/>
   }
+  <Ghosts temptations={game.trip.toddler.temptations}/>
   for grocery in game.still_needed {
     <GroceryDisplay grocery={grocery} ticks={game.trip.ticks_spent_on(:pick(grocery))}/>
   }
