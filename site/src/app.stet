@@ -1,6 +1,7 @@
 // A game about getting the shopping done with a toddler in the cart.
 import ./controls
 import ./game
+import ./panels/accounts { Accounts }
 import ./panels/dashboard { Dashboard }
 import ./panels/ending { Ending }
 import ./panels/pause { Pause }
@@ -27,6 +28,7 @@ view Page() {
       :shopping | :leaving => {}
       :paused => <Pause/>
       :finished => <Ending/>
+      :statement(statement) => <Accounts statement={statement}/>
     }
   </main>
 }

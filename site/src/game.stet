@@ -7,7 +7,7 @@ import ./rules/expression { expression_on }
 import ./rules/receipt { ring_up }
 import ./rules/records { Record, Records, StarCount }
 import ./rules/stars { stars_for }
-import ./rules/statement { Statement }
+import ./rules/statement { BestWeek, Statement }
 import ./rules/temper { Mood }
 import ./rules/ticks { ticks_per_second }
 import ./rules/trip { Trip }
@@ -19,7 +19,7 @@ const tick_ms = 1000.0 / F64(ticks_per_second)
 // After a longer stall than this, the game slows down rather than skipping ahead.
 const longest_frame_ms = 100.0
 
-pub type Phase = welcome | shopping | paused | leaving | finished
+pub type Phase = welcome | shopping | paused | leaving | finished | statement(Statement)
 
 pub var phase = Phase.welcome
 pub var mood = Mood.rested
@@ -33,7 +33,11 @@ live saved_records = storage.slot("candy-aisle-records", Records {})
 pub live bests = @saved_records.value
 pub var is_new_best = false
 
-// The week has a slot of its own, so that damage to it costs no records.
+live saved_best_week = storage.slot("candy-aisle-best-week", BestWeek {})
+pub live best_week = @saved_best_week.value.score
+
+// A week is saved until its statement has been seen. It has a slot of its own, so that damage to it
+// costs no records.
 live saved_week = storage.slot<Week?>("candy-aisle-week", none)
 pub live unfinished_week = @saved_week.value
 
@@ -97,9 +101,14 @@ pub fn start_week() {
 pub fn continue_week() {
   @saved_week.read_again()
   week = @saved_week.value else return new_trip()
-  set_out(week.todays_trip() else return new_trip())
-  @morning = week
-  resume()
+  if week.todays_trip() is some(fresh) {
+    @morning = week
+    set_out(fresh)
+    resume()
+  } else {
+    @phase = :statement(Statement(week.days))
+    @saved_week.set(none)
+  }
 }
 
 pub fn pause() {
@@ -134,8 +143,18 @@ fn save_if_best() -> Bool {
   @saved_records.change(it => it.offer(record))
 }
 
+// Returns whether the day counted.
 fn save_day(began: Week, ended: Trip) -> Bool {
-  @saved_week.change(it => edit it is some(week) and week.end_day(began, ended))
+  if not @saved_week.change(it => edit it is some(week) and week.end_day(began, ended)) {
+    return false
+  }
+
+  if @saved_week.value is some(week) and week.today() is none {
+    statement = Statement(week.days)
+    @saved_best_week.change(it => it.offer(statement))
+  }
+
+  true
 }
 
 // The player gets a moment to see how it ended before the receipt covers the store.

@@ -1,4 +1,4 @@
-/* The verdict and the receipt. */
+/* The verdict, the receipt and the week's statement. */
 
 .ending {
   display: flex;
@@ -21,7 +21,7 @@
 .ending .poster { width: min(420px, 100%); max-height: none; margin: 0; outline: none; }
 .ending .face { width: 116px; }
 
-.ending .total { font-size: 19px; font-weight: 800; }
+.poster .total { font-size: 19px; font-weight: 800; }
 .new-best { color: #0b7347; font-weight: 800; }
 
 .stars { display: grid; gap: 6px; color: #766a7d; font-size: 16px; }
@@ -65,6 +65,21 @@
     repeating-linear-gradient(90deg, #222 0 2px, #0000 2px 7px),
     repeating-linear-gradient(90deg, #222 0 2px, #0000 2px 11px),
     repeating-linear-gradient(90deg, #222 0 3px, #0000 3px 17px);
+}
+
+.statement { grid-auto-rows: max-content; }
+.statement h2 { outline: none; }
+.statement > div { justify-self: stretch; min-width: 0; padding: 0; }
+.statement :is(th, td) { height: 34px; padding: 0 8px; }
+.statement tbody tr:last-child { font-weight: 800; }
+.best-week { color: #0b7347; font-weight: 700; }
+
+@media (max-width: 620px) {
+  .statement { padding-inline: 6px; }
+  .statement h2 { font-size: 21px; }
+  .statement .total { font-size: 15px; }
+  .statement :is(th, td) { padding-inline: 2px; font-size: 12px; }
+  .statement th, .statement th * { white-space: normal; }
 }
 
 /* Beside a long receipt, a centered verdict would begin below the bottom of the screen. */

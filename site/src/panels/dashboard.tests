@@ -73,7 +73,7 @@ test "on any screen, nothing on the dashboard is cut off or covers anything else
 test "on any screen, the day and the treat money fit on the dashboard too" {
   set_time_limit(120s)
   tab = open_on_phone()
-  continue_from(tab, spendthrift_week(:friday))
+  continue_from(tab, spendthrift_week(4))
   expect tab.texts(css(".today b")) == ["Friday", "$195.20 overspent"]
   expect screen_sizes().filter(((width, height)) => not fits(tab, width, height)) == []
 }

@@ -50,7 +50,13 @@ pub view Ending() {
         if game.today is none {
           <button class="primary" on.click={game.start()}>"Same list again"</button>
         } else {
-          <button class="primary" on.click={game.continue_week()}>"Next day"</button>
+          <button class="primary" on.click={game.continue_week()}>
+            if game.unfinished_week is some(week) and week.today() is none {
+              "See the statement"
+            } else {
+              "Next day"
+            }
+          </button>
         }
         <button on.click={game.new_trip()}>"New trip"</button>
       </div>

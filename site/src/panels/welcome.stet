@@ -7,6 +7,7 @@ import ../scene/displays { burst }
 import ../scene/exhibits { Lobster }
 import ../scene/family { FamilyArt }
 import ../scene/goods_art { ItemArt }
+import ./accounts { BestWeek }
 import ./face { Face }
 import ./modal { Modal }
 
@@ -34,6 +35,7 @@ pub view Welcome() {
       <button class="big" on.click={game.start_week()}>"Shop a week"</button>
     </div>
     <WeekNote/>
+    <BestWeek/>
   </Modal>
 }
 

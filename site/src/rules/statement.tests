@@ -1,6 +1,6 @@
 import ./goods { Item, Treat }
 
-fn day(stars: Int, seconds: Size, treats: [Treat] = []) -> Day {
+pub fn day(stars: Int, seconds: Size, treats: [Treat] = []) -> Day {
   basket = [Item.grocery(:milk)] + treats.map(it => Item.treat(it))
   Day { basket, stars, ticks: seconds * 60 + 59 }
 }

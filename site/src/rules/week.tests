@@ -32,14 +32,12 @@ pub fn seed_that_puts(treat: Treat, day: Weekday, x: Int, y: Int) -> Int {
   seed
 }
 
+pub fn week_after(days: [Day], seed: Int = 0) -> Week { Week { seed, days, memories: [] } }
+
 // On each of the days so far, he grabbed everything in the store.
-pub fn spendthrift_week(day: Weekday) -> Week {
+pub fn spendthrift_week(days: Size) -> Week {
   basket = Grocery.all[..9].map(it => Item.grocery(it)) + Treat.all.map(it => Item.treat(it))
-  Week {
-    seed: 0,
-    days: List.filled(Int(day), Day { basket, stars: 2, ticks: 14_000 }),
-    memories: [],
-  }
+  week_after(List.filled(days, Day { basket, stars: 2, ticks: 14_000 }))
 }
 
 fn feelings_for(trip: Trip, treat: Treat) -> Temptation { trip.toddler.temptations[Int(treat)] }

@@ -1,0 +1,50 @@
+// The statement that ends a week.
+import fields
+import extra/data_table
+import ../game
+import ../rules/statement { Figures, Statement, balance }
+import ../rules/ticks { clock, ticks_per_second }
+import ../rules/week { Weekday }
+import ./modal { Modal }
+
+data Row { day: Text, stars: Int, time: Text, treats: Text, total: Text }
+Row is fields.Fields
+
+fn row(day: Str, figures: Figures) -> Row {
+  Row {
+    day,
+    stars: figures.stars,
+    time: clock(figures.seconds * ticks_per_second),
+    treats: "${figures.treats}",
+    total: "${figures.total}",
+  }
+}
+
+pub view Accounts(statement: Statement) {
+  live rows =
+    Weekday.all.map(day => row(day.label, statement.rows[Int(day)])) + [row("Week", statement.sums)]
+  live columns = [
+    data_table.column("day", "Day", sortable: false),
+    data_table.column("stars", "Stars", sortable: false),
+    data_table.column("time", "Time", sortable: false, numeric: true),
+    data_table.column("treats", "Treats with tax", sortable: false, numeric: true),
+    data_table.column("total", "Total", sortable: false, numeric: true),
+  ]
+  live table = data_table.table(@rows, it => it.day, @columns)
+
+  <Modal class="poster statement" aria-label="Statement" on.close={game.new_trip()}>
+    <h2 tabindex="-1" autofocus>"Your week's statement"</h2>
+    <data_table.Table table={@table} label="The five days" cards={false}/>
+    <p class="total">"Treat money: {balance(statement.money_left)}"</p>
+    <BestWeek/>
+    <button class="primary" on.click={game.new_trip()}>"Done"</button>
+  </Modal>
+}
+
+pub view BestWeek() {
+  best = game.best_week else return
+
+  <p class="best-week">
+    "Best week: {best.stars} stars in {clock(best.seconds * ticks_per_second)}"
+  </p>
+}
