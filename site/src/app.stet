@@ -4,6 +4,7 @@ import ./game
 import ./panels/accounts { Accounts }
 import ./panels/dashboard { Dashboard }
 import ./panels/ending { Ending }
+import ./panels/modal { Questions }
 import ./panels/pause { Pause }
 import ./panels/welcome { Welcome }
 import ./stage { Stage }
@@ -30,5 +31,6 @@ view Page() {
       :finished => <Ending/>
       :statement(statement) => <Accounts statement={statement}/>
     }
+    <Questions/>
   </main>
 }

@@ -8,7 +8,7 @@ import ./rules/floor_plan { treat_place }
 import ./rules/geometry { Point }
 import ./rules/goods { Treat }
 import ./rules/vector { Vector }
-import ./rules/week { seed_that_puts, week_on }
+import ./rules/week { Weekday, seed_that_puts, spendthrift_week, week_on }
 
 with test_tabs
 
@@ -136,4 +136,51 @@ test "with storage full, the week goes on until a reload" {
   end_the_day(tab)
   tab.click("Next day")
   expect heading(tab).first() == "Tuesday"
+}
+
+const question = "Replace your unfinished week?"
+
+fn open_with_week_on(day: Weekday) -> BrowserTab {
+  tab = open_muted()
+  continue_from(tab, week_on(day, 0))
+  tab.reload()
+  tab
+}
+
+test "an unfinished week is replaced only if the player agrees" {
+  day = each(Weekday.monday, Weekday.thursday)
+  tab = open_with_week_on(day)
+  saved = tab.stored(:local, "candy-aisle-week")
+  for is_by_key in [false, true] {
+    tab.click("Shop a week")
+    expect tab.is_visible(question)
+    if is_by_key { tab.press("escape") } else { tab.click("Keep it") }
+    expect not tab.is_visible(question) and tab.is_visible("Continue")
+    expect tab.stored(:local, "candy-aisle-week") == saved
+  }
+
+  tab.click("Shop a week")
+  tab.click("Start a new week")
+  expect heading(tab) == ["Monday", "Just napped", "$10.00 left"]
+  expect tab.stored(:local, "candy-aisle-week") != saved
+}
+
+test "a held Enter doesn't answer the question that it raised" {
+  tab = open_with_week_on(:thursday)
+  tab.focus("Shop a week")
+  tab.key_down("enter")
+  for _ in 0..3 {
+    tab.key_repeat("enter")
+    expect tab.is_visible(question)
+  }
+}
+
+test "a held key that closes the statement doesn't start a trip" {
+  key = each("enter", "escape")
+  tab = open_muted()
+  continue_from(tab, spendthrift_week(5))
+  tab.focus("Done")
+  tab.key_down(key)
+  tab.key_repeat(key)
+  expect tab.is_visible("Start shopping")
 }

@@ -1,4 +1,5 @@
 // The first screen, which explains the game.
+import widgets/dialog
 import ../game
 import ../rules/expression { Expression }
 import ../rules/temper { Mood }
@@ -32,11 +33,25 @@ pub view Welcome() {
     </div>
     <div class="choices">
       <button class="primary big" autofocus on.click={game.start()}>"Start shopping"</button>
-      <button class="big" on.click={game.start_week()}>"Shop a week"</button>
+      <button class="big" on.click={ask_to_start_week()}>"Shop a week"</button>
     </div>
     <WeekNote/>
     <BestWeek/>
   </Modal>
+}
+
+action ask_to_start_week() {
+  skip if running
+
+  may_start = game.unfinished_week is none
+    or await dialog.confirm(
+      "Replace your unfinished week?",
+      detail: "Its days and its statement will be lost.",
+      accept: "Start a new week",
+      decline: "Keep it",
+      is_destructive: true,
+    )
+  if may_start { game.start_week() }
 }
 
 view WeekNote() {
