@@ -62,9 +62,14 @@ pub spec fn Temptation.has_just_woken_with(self, memories: [Memory]) -> Bool {
     return @feeling == :curious(0) and @ticks_seen == 0
   }
 
-  @feeling == :craving(new_craving) and any memory in memories {
-    memory.treat == @treat and memory.at == @remembered_at and memory.ticks_seen == @ticks_seen
-  }
+  @feeling == :craving(new_craving) and any memory in memories { memory.is_of(self) }
+}
+
+pub spec fn Memory.is_of(self, temptation: Temptation) -> Bool {
+  temptation.feeling is :craving(_)
+    and @treat == temptation.treat
+    and @at == temptation.remembered_at
+    and @ticks_seen == temptation.ticks_seen
 }
 
 pub fn Temptation.is_misremembered(self) -> Bool { @remembered_at != @at }

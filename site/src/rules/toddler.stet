@@ -68,6 +68,21 @@ pub fn Toddler.cravings(self) -> List<Temptation> {
 
 // What he'll wake with tomorrow. The sort is stable, so ties go by the catalog.
 pub fn Toddler.memories(self) -> List<Memory> {
+  // He keeps two cravings, or all if fewer, each just where he remembers it.
+  claim result.size == min(@temptations.count(it => it.feeling is :craving(_)), 2)
+  claim every memory in result {
+    any temptation in @temptations { memory.is_of(temptation) }
+  }
+
+  claim result.size < 2 or result[0].treat != result[1].treat
+
+  // No craving that he forgets is stronger than one that he keeps.
+  claim every other in @temptations {
+    result.any(it => it.treat == other.treat) or every memory in result {
+      any kept in @temptations { memory.is_of(kept) and kept.strength() >= other.strength() }
+    }
+  }
+
   var kept = @cravings()
   kept.truncate(cravings_kept_overnight)
   kept.map(it => Memory { treat: it.treat, at: it.remembered_at, ticks_seen: it.ticks_seen })
@@ -113,6 +128,15 @@ pub spec fn Toddler.has_watched_on_from(self, earlier: Toddler, gaze: Gaze) -> B
     } else {
       (not is_tempting or @watching is not none) and @novelty_left(distraction) == novelty
     }
+  }
+}
+
+// Only an undistracted glimpse of a treat changes where he thinks it is, and that puts him right.
+pub spec fn Toddler.has_remembered_on_from(self, earlier: Toddler, gaze: Gaze) -> Bool {
+  every i, before in earlier.temptations {
+    is_seen = @watching is none and gaze.sees(before.at, shelves)
+    place = if is_seen { before.at } else { before.remembered_at }
+    not @temptations[i].is_craved() or @temptations[i].remembered_at == place
   }
 }
 

@@ -130,6 +130,9 @@ pub fn Trip.tick(edit self, steering: Steering) {
         and @toddler.temptations[i].has_been_grasped(before.after_tick(is_seen), grasp))
   }
 
+  // He remembers a craving just where he last saw it while undistracted.
+  claim old @is_over() or @toddler.has_remembered_on_from(old @toddler, @cart.gaze())
+
   // Nothing but his own eyes distracts him, and nothing makes a distraction new again.
   claim old @is_over() or @toddler.has_watched_on_from(old @toddler, @cart.gaze())
 
@@ -210,6 +213,7 @@ fn Trip.mind_toddler(edit self, gaze: Gaze) -> List<Trouble> {
         and @toddler.temptations[i].has_been_grasped(before.after_tick(is_seen), grasp))
   }
 
+  claim @toddler.has_remembered_on_from(old @toddler, gaze)
   claim @toddler.has_watched_on_from(old @toddler, gaze)
   claim @toddler.has_reached_on_from(old @toddler, gaze.eye, @grasp_since(old self))
   claim if @grasp_since(old self) is some(:got(treat)) {

@@ -2,6 +2,7 @@
 import json { Json }
 import random
 import ./craving { Memory }
+import ./floor_plan { Distraction }
 import ./goods { Grocery, Item }
 import ./layout { Layout }
 import ./stars { stars_for }
@@ -41,6 +42,17 @@ pub fn Week.new(seed: Int) -> Week {
 pub fn Week.today(self) -> Weekday? { Weekday.all.get(@days.size) }
 
 pub fn Week.todays_trip(self) -> Trip? {
+  claim (result is none) == (@days.size == 5)
+
+  // He wakes with last night's memories, and all else starts afresh.
+  claim if result is some(trip) {
+    trip.basket.is_empty()
+      and trip.ticks == 0
+      and trip.temper.percent() == 0
+      and (every it in trip.toddler.temptations { it.has_just_woken_with(@memories) })
+      and every it: Distraction { trip.toddler.novelty_left(it) == 300 }
+  }
+
   day = try @today()
   Trip.waking_with(@memories, list_on(day, @seed), day.mood, layout_on(day, @seed))
 }
@@ -65,6 +77,24 @@ fn layout_on(day: Weekday, seed: Int) -> Layout {
 // `morning` is the week as it was when the trip began. If it has moved on since, as it can in
 // another tab, the trip doesn't count. Returns whether it did.
 pub fn Week.end_day(edit self, morning: Week, trip: Trip) -> Bool {
+  claim result == (old self == morning and old @days.size < 5 and trip.is_over())
+  claim result or identical(self, old self)
+
+  // A day is added once, with the cart that its receipt is printed from, and no other day changes.
+  claim if result {
+    @days.last() is some(day)
+      and @days == old @days + [day]
+      and day.basket == trip.basket
+      and day.ticks == trip.ticks
+      and day.stars == stars_for(trip).size
+      and (day.stars > 0) == trip.has_paid
+      and @memories == trip.toddler.memories()
+      and @seed == old @seed
+  }
+
+  // The same morning can never be counted again.
+  claim if result { self != morning }
+
   if self != morning or @today() is none or not trip.is_over() { return false }
   @days.push(Day { basket: trip.basket, stars: stars_for(trip).size, ticks: trip.ticks })
   @memories = trip.toddler.memories()
