@@ -93,6 +93,33 @@ test "a reload keeps each day that has ended, and starts an unfinished one again
   expect setting(tab) == thursday and tab.count(css(".basket *")) == 0
 }
 
+test "a whole week's statement matches its five receipts, with a reload before and after each" {
+  set_time_limit(480s)
+  tab = open_muted(frames_per_second: 20)
+  tab.click("Shop a week")
+  var expected = List<Text>()
+  for day in Weekday.all {
+    tab.reload()
+    tab.click("Continue")
+    if day == :monday {
+      grab_at_the_front(tab, 410.0, "Balloon")
+      drive_to(tab, 130.0, 760.0, facing_south)
+    }
+
+    // The cart holds no groceries, so the total is all treats and tax.
+    end_the_day(tab)
+    time = printed(tab, "Driving")[0].replace("Time in store ", "")
+    total = printed(tab, "Sums")[2].replace("Total ", "")
+    expected += [day.label, "0", time, total, total]
+    tab.reload()
+    tab.click("Continue")
+  }
+
+  cells = tab.texts(css(".statement td"))
+  expect cells.size == 30 and cells[..25] == expected and cells[28..] == ["$5.39", "$5.39"]
+  expect tab.texts(css(".total, .best-week")) == ["Treat money: $4.61 left"]
+}
+
 test "a single trip between two days plays as ever, and leaves the week alone" {
   set_time_limit(120s)
   tab = open_muted()

@@ -1,5 +1,7 @@
 import test_tabs { BrowserTab, css, wait }
-import ./player { cart_degrees, cart_place, hold, numbers, places_of, screen_sizes, start_on_phone }
+import ./player {
+  cart_degrees, cart_place, hold, numbers, open_on_phone, places_of, screen_sizes, start_on_phone,
+}
 import ./rules/floor_plan
 import ./rules/geometry { Point }
 import ./rules/goods { Treat }
@@ -105,8 +107,11 @@ fn shows_the_toddler(tab: BrowserTab, width: Int, height: Int) -> Bool {
 }
 
 test "on any screen, the toddler is in sight and uncovered all the way round the store" {
-  set_time_limit(240s)
-  tab = start_on_phone()
+  set_time_limit(480s)
+  tab = open_on_phone()
+
+  // In a week, the dashboard is a line taller.
+  tab.tap(each("Start shopping", "Shop a week"))
 
   // Each leg has a key, how long it's held, and roughly where the cart then comes to rest.
   for (key, time, x, y) in [
