@@ -1,7 +1,8 @@
 # Past the Candy Aisle
 
 A game in a web page. Drift a shopping cart round a supermarket, fetch nine things and pay, while
-keeping the toddler in the seat facing away from everything that he'd scream for.
+keeping the toddler in the seat facing away from everything that he'd scream for. Play a single trip,
+or a whole week in which the treats move and he remembers them.
 
 It's written in Stet, and drawn in HTML and SVG. Stet's pages are experimental, and this one has
 been tried only in Chromium.
@@ -62,22 +63,29 @@ are about calls that return. It isn't proved that nothing panics. The proofs cou
 - Proved: he can see a thing just when it's within 340 units and 45 degrees of his gaze, and the
   line to it touches no shelf. Every fixture counts as a shelf, apart from the fruit stands, the
   flowers, the exhibits and the till.
-- Proved, of every treat: a craving starts or grows only on a tick when he can see it, and takes at
-  least 0.7 seconds of seeing in all. No treat gets into the cart without that. Unless he's
-  distracted, every such tick builds his interest, which becomes a craving just when it's full. Only
-  a grab ends a craving, and he never forgets its place.
+- Proved, of every treat: during a trip, a craving starts or grows only on a tick when he can see it.
+  It takes at least 0.7 seconds of seeing in all, that day or earlier in the week, and no treat gets
+  into the cart without that. Unless he's distracted, every such tick builds his interest, which
+  becomes a craving just when it's full. Only a grab or coming up empty ends a craving during a trip.
+- Proved: he remembers a craving just where he last saw it while undistracted.
+- Proved: he goes to bed with two of his cravings, or all if fewer, and leaves out none that's
+  stronger. He wakes with just those, at the places that he remembered, and with none on Monday. His
+  other rings, his fuss, the cart and the distractions start afresh.
 - Proved, of each tick of a trip: he's distracted just when he can see a distraction that has some
   of its five seconds left. Only watching uses them up, and nothing gives them back.
 - Only tested: that he faces backward, that every treat is on display where he can see and grab it,
-  and that the shelves, the beam and the rings on the screen match the rules.
+  a new craving's strength, that a tie at bedtime goes by the catalog, and that the shelves, the beam,
+  the rings and the ghosts on the screen match the rules.
 
-**He always reaches for the strongest craving within arm's length.**
-- Proved: if any craving is within 78 units, he reaches for one that is, and none there is stronger.
-  He does so on every tick of a trip, even while he's distracted or spinning.
-- Proved: he grabs a treat, and it goes into the cart, just when he has reached for that same one for
-  0.6 seconds without a break. Switching to another starts the count again.
+**He always reaches for the strongest craving that he remembers within arm's length.**
+- Proved: if he remembers any craving within 78 units, he reaches for one of those, and none of them
+  is stronger. He does so on every tick of a trip, even while he's distracted or spinning.
+- Proved: his hand closes just when he has reached for that same one for 0.6 seconds without a break.
+  Switching to another starts the count again. The treat goes into the cart just if it's where he
+  remembers it, and so really within 78 units. Otherwise his interest in it starts from nothing.
 - Only tested: how fast a craving grows and fades, that a tie goes to the first treat in the catalog,
-  and that his arm is drawn toward the treat.
+  that he pines by the place that he remembers and his arm is drawn toward it, and how much coming up
+  empty upsets him.
 
 **The receipt matches the cart item for item, and adds up to the cent.**
 - Proved: each item is on the receipt as often as it's in the cart, at its shelf price, with
@@ -89,6 +97,25 @@ are about calls that return. It isn't proved that nothing panics. The proofs cou
 - Only tested: the prices themselves, that the list has nine things, that waiting does pick or pay
   and how long that takes, and the printing. Tests read back every printed row for generated carts,
   for one of everything in the store, and for a trip with a near tantrum of each kind.
+
+**The statement matches the five receipts to the cent, and counts each day once.**
+- Proved: a trip is added to a week just if it's over and the week is unfinished and still as it was
+  that morning, so never twice. It's kept with its cart, stars and time, and no earlier day changes.
+- Proved: the statement has one row for each day, with the total and the treats with tax of that
+  cart's receipt. Each column adds up, and what's left is $10.00 less the treats.
+- Proved: the best week is replaced just by one with five paid trips and no overspending that has
+  more stars, or as many in less time.
+- Only tested: that the page saves each day and the best week, what it does after a reload or beside
+  a second tab, the money on the dashboard, and the printing. One test plays a whole week with
+  reloads, and compares the statement with its five receipts.
+
+**The store changes each night.**
+- Proved, of a night's moves: a treat stays put, or goes to one of the treats' spots that was empty.
+- Only tested: that at least eight move, never two to one spot, that the candy aisle keeps four, and
+  each day's mood and list. Every spot is tested for being seen and grabbed, out of view at the door,
+  and clear of the signs and the goods.
+- Only tested: that a careful player can finish any day. An autopilot finishes generated days, with
+  any two waking cravings.
 
 **His fuss, the stars and the records.**
 - Proved, of each tick of a trip: he melts down just at 100% fuss, and can't be at 70% without a near
@@ -105,7 +132,8 @@ The cart's motion, the clock, his face, the controls and the layout are only tes
 finishes generated lists in every mood, a random driver plays trips to their end, and page tests play
 whole trips by the keys. The dashboard and the view are measured on 18 sizes of touch screen. Tests
 check each sound's tones and when it's due, but nobody has listened to them. Saved records are
-checked at run time, as they're read, and are all ignored if any is damaged.
+checked at run time, as they're read. The three single-trip records are all ignored if any is damaged.
+The week and the best week are each saved apart from those, and a damaged one costs only itself.
 
 ## Choices where the brief is silent
 
@@ -118,13 +146,25 @@ checked at run time, as they're read, and are all ignored if any is damaged.
 - Glimpses add up, and his interest fades six times more slowly than it builds.
 - He grabs each treat once at most, and doesn't want it again.
 - A second near tantrum counts only after his fuss has dropped below 50%.
-- Escape closes whichever dialog is open, once for each press, however long it's held.
-- Leaving the tab or the window pauses the trip, and a reload abandons it.
+- Escape closes whichever dialog is open, and Enter presses its button, once for each press, however
+  long it's held.
+- Leaving the tab or the window pauses the trip, and a reload abandons it. In a week, that or
+  "Abandon the cart" leaves the day to be played again.
+- Eight to ten treats move each night, and never onto the three Monday spots that crowd a sign.
+- Staring at a ghost doesn't correct him. A glimpse of the treat in mid-reach does, and his stretch
+  carries on if the new place is within reach too.
+- A week's time is the sum of the whole seconds on its receipts, so the statement adds up as printed,
+  and weeks that show the same time are tied.
+- The statement counts as seen once it has been shown, and the week is unfinished until then.
+- If two tabs play the same day, the first to end it counts, and the other says that it didn't.
+- The receipt's total is repeated under the verdict on every screen, since a receipt can be longer
+  than a phone.
 
 ## Stet's parts
 
-The page uses the starter's look, its icons and widgets/dialog. It leaves out these:
-- extra/data_table, since the receipt is a strip of till paper with no headers, sorting or search.
+The page uses the starter's look, its icons, widgets/dialog, and extra/data_table for the week's
+statement. It leaves out these:
+- extra/data_table for the receipt, which is a strip of till paper with no headers, sorting or search.
 - widgets/shortcuts, which runs a command on a press, where steering needs keys that are held.
 - widgets/toasts, since the player's eyes are on the cart, so news comes in a speech bubble there.
 - extra/zoomable, since the view follows the cart, and a drag steers instead of panning.
