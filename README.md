@@ -48,6 +48,12 @@ until you steer, and a meltdown ends only that day.
   ends the craving, and upsets him as much as a crash. A fresh 0.7 seconds of looking brings it back.
 - **The money.** Grabbed treats and each day's tax come out of $10.00, which can go below zero. After
   Friday's receipt, a statement lists the five days, their sums and what's left.
+- **The sale.** On Thursday and Friday every treat is 40% off, to the nearest cent, even if he melts
+  down. The dashboard says so, and the tax and the treat money go by the sale prices. If he grabbed
+  anything, the receipt says what you saved, before tax. The sale changes only money, and never the
+  price of a grocery or a single trip. A week that was begun before there was a sale has it on the
+  days that are left. A day that had already ended keeps the prices on its receipt, so that the
+  statement still matches.
 - **Saving.** A day is saved as it ends. "Continue" starts the first unfinished day, or shows the
   statement if you haven't seen it. You're asked before an unfinished week is replaced.
 - **The best week** has the most stars, and then the least time, of those with five paid trips and no
