@@ -47,7 +47,7 @@ pub live today = @morning?.today()
 pub live is_waiting = @today is not none and @trip.ticks == 0
 
 pub live money_left =
-  Statement(@morning?.days else []).money_left - ring_up(@trip.basket).treats_with_tax()
+  Statement(@morning?.days else []).money_left - ring_up(@trip.basket, :usual).treats_with_tax()
 
 pub var is_uncounted = false
 

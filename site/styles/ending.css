@@ -56,6 +56,7 @@
 .receipt h3 { font: inherit; font-weight: 700; }
 .receipt li { display: flex; justify-content: space-between; }
 .receipt .sums li:last-child { font-size: 20px; font-weight: 700; }
+.receipt .saving { font-weight: 700; text-align: center; }
 
 .receipt footer::after {
   content: "";

@@ -1,12 +1,12 @@
 // The paper receipt.
-import ../rules/goods { Usd }
+import ../rules/goods { Prices, Usd }
 import ../rules/receipt { Line, ring_up, tax_percent }
 import ../rules/temper { Cause, Outburst }
 import ../rules/ticks { clock }
 import ../rules/trip { Trip }
 
-pub view Printout(trip: Trip) {
-  receipt = ring_up(trip.basket)
+pub view Printout(trip: Trip, prices: Prices) {
+  receipt = ring_up(trip.basket, prices)
 
   <article class="receipt" aria-label="Receipt" tabindex="0">
     <header><strong>"Grin & Bear It"</strong>"Family grocers"</header>
@@ -21,6 +21,7 @@ pub view Printout(trip: Trip) {
       <Amount label="Treat tax {tax_percent}%" amount={receipt.tax}/>
       <Amount label="Total" amount={receipt.total}/>
     </ul>
+    if receipt.saving() > 0.00 { <p class="saving">"You saved ${receipt.saving()}"</p> }
     <Part title="Near tantrums" is_empty={trip.temper.near_tantrums.is_empty()}>
       for i, outburst in trip.temper.near_tantrums key i { <Incident outburst={outburst}/> }
     </Part>

@@ -6,9 +6,9 @@ import ../rules/trip { facing_west, fetch, morning, park, run, run_until, trip_f
 import ../rules/vector { Vector }
 
 // The text of each row in one part of the receipt.
-fn printed(trip: Trip, part: Str) -> List<Text> {
+fn printed(trip: Trip, part: Str, prices: Prices = :usual) -> List<Text> {
   var rows = List<Text>(), is_inside = false
-  for token in html.tokens(Printout.html(trip).text()) {
+  for token in html.tokens(Printout.html(trip, prices).text()) {
     match token {
       :start(tag) if tag.name == "ul" => is_inside = tag.get("aria-label") == part
       :end("ul") => is_inside = false
@@ -21,6 +21,12 @@ fn printed(trip: Trip, part: Str) -> List<Text> {
   rows
 }
 
+// This is whatever comes after the words "You saved", if the receipt has them.
+fn printed_saving(trip: Trip, prices: Prices) -> Text? {
+  rest = try Printout.html(trip, prices).text().cut_text("You saved ").1
+  rest.cut('<').0
+}
+
 fn trip_with(items: [Item]) -> Trip {
   var trip = trip_for(Grocery.all, :rested)
   for item in items { fetch(edit trip, item) }
@@ -28,7 +34,10 @@ fn trip_with(items: [Item]) -> Trip {
 }
 
 fn row(label: Str, cents: Int) -> Text { "{label} ${cents / 100}.{(cents % 100).zero_pad(2)}" }
-fn rows_for(items: [Item]) -> List<Text> { items.map(it => row(it.label(), it.price().units)) }
+
+fn rows_for(items: [Item], percent: Int) -> List<Text> {
+  items.map(it => row(it.label(), (it.price().units * percent + 50) / 100))
+}
 
 fn cents_in(line: Str) -> Int {
   (line.cut('$').1 else "").replace(".", "").to_int() else panic("there's no price in {line}")
@@ -36,16 +45,25 @@ fn cents_in(line: Str) -> Int {
 
 test "the printed lines match any cart, and add up to the printed total" (items: List<Item>) {
   trip = trip_with(items)
-  (purchases, grabbed) = (printed(trip, "Purchases"), printed(trip, "Secretly grabbed"))
-  groceries = rows_for(trip.basket.filter(it => it is :grocery(_)))
-  treats = rows_for(trip.basket.filter(it => it is :treat(_)))
+  (prices, percent) = each((Prices.usual, 100), (Prices.sale, 60))
+  purchases = printed(trip, "Purchases", prices: prices)
+  grabbed = printed(trip, "Secretly grabbed", prices: prices)
+  groceries = rows_for(trip.basket.filter(it => it is :grocery(_)), 100)
+  treats = rows_for(trip.basket.filter(it => it is :treat(_)), percent)
   expect purchases == if groceries.is_empty() { ["None"] } else { groceries }
   expect grabbed == if treats.is_empty() { ["None"] } else { treats }
 
   subtotal = (purchases + grabbed).filter(it => it != "None").sum(it => cents_in(it))
   tax = (grabbed.filter(it => it != "None").sum(it => cents_in(it)) * 8 + 50) / 100
-  expect printed(trip, "Sums")
+  expect printed(trip, "Sums", prices: prices)
     == [row("Subtotal", subtotal), row("Treat tax 8%", tax), row("Total", subtotal + tax)]
+
+  saving = printed_saving(trip, prices)
+  if prices == :usual or treats.is_empty() {
+    expect saving is none
+  } else {
+    expect saving.map(it => cents_in(it)) == trip.basket.sum(it => it.price().units) - subtotal
+  }
 }
 
 test "one of everything in the store is printed with its own name and price" {
@@ -61,6 +79,16 @@ test "one of everything in the store is printed with its own name and price" {
     "Rubber duck $3.25", "Ice cream $4.49", "Soda $1.79", "Gumballs $0.75",
   ]
   expect printed(trip, "Sums") == ["Subtotal $122.96", "Treat tax 8% $3.80", "Total $126.76"]
+
+  expect printed(trip, "Purchases", prices: :sale) == printed(trip, "Purchases")
+  expect printed(trip, "Secretly grabbed", prices: :sale) == [
+    "Balloon $2.99", "Cupcake $1.65", "Donut $0.77", "Sugar Comets $3.47", "Cookie $1.19",
+    "Lollipop $0.53", "Gummy bear $2.09", "Chocolate $1.43", "Toffee $0.39", "Dinosaur $7.79",
+    "Rubber duck $1.95", "Ice cream $2.69", "Soda $1.07", "Gumballs $0.45",
+  ]
+  expect printed(trip, "Sums", prices: :sale)
+    == ["Subtotal $103.92", "Treat tax 8% $2.28", "Total $106.20"]
+  expect printed_saving(trip, :sale) == "$19.04"
 }
 
 // Returns the time at which he reached the brink.
@@ -109,7 +137,7 @@ test "every near tantrum is printed in order, with its own cause and time" {
   expect printed(trip, "Meltdown") == ["Sheer boredom {end}"]
   expect printed(trip, "Driving")
     == ["Time in store {end}", "Pirouettes {turns}", "Crashes {crashes}"]
-  expect Printout.html(trip).text().contains("Have you tried our delivery?")
+  expect Printout.html(trip, :usual).text().contains("Have you tried our delivery?")
 }
 
 test "a calm trip's receipt has no near tantrums and no meltdown" {
@@ -118,7 +146,7 @@ test "a calm trip's receipt has no near tantrums and no meltdown" {
   run_until(edit trip, it => it.has_paid)
   expect printed(trip, "Near tantrums") == ["None"] and printed(trip, "Meltdown") == []
   expect printed(trip, "Driving") == ["Time in store 0:02", "Pirouettes 0", "Crashes 0"]
-  expect Printout.html(trip).text().contains("Thank you. Come again!")
+  expect Printout.html(trip, :usual).text().contains("Thank you. Come again!")
 }
 
 test "a near tantrum or a meltdown is blamed on a treat that was gone, which isn't charged for" {

@@ -54,3 +54,22 @@ pub fn Item.price(self) -> Usd {
     :treat(treat) => treat.price
   }
 }
+
+pub const sale_percent = 40
+
+pub type Prices = usual | sale
+
+pub fn Item.price_at(self, prices: Prices) -> Usd {
+  // In the sale, a treat costs 60% of its usual price, to the nearest cent. Nothing else changes.
+  claim if prices == :sale and self is :treat(_) {
+    -50 < result.units * 100 - @price().units * 60 <= 50
+  } else {
+    result == @price()
+  }
+
+  // A sale never makes anything dearer, or gives it away.
+  claim 0 < result.units <= @price().units
+
+  if prices == :usual or self is :grocery(_) { return @price() }
+  Usd.units((@price().units * (100 - sale_percent) + 50).floor_div(100))
+}
