@@ -11,7 +11,7 @@ import ./rules/statement { BestWeek, Statement }
 import ./rules/temper { Mood }
 import ./rules/ticks { ticks_per_second }
 import ./rules/trip { Trip }
-import ./rules/week { Week }
+import ./rules/week { Week, prices_on }
 import ./sound
 
 const tick_ms = 1000.0 / F64(ticks_per_second)
@@ -45,9 +45,10 @@ pub live unfinished_week = @saved_week.value
 var morning: Week? = none
 pub live today = @morning?.today()
 pub live is_waiting = @today is not none and @trip.ticks == 0
+pub live prices = prices_on(@today)
 
 pub live money_left =
-  Statement(@morning?.days else []).money_left - ring_up(@trip.basket, :usual).treats_with_tax()
+  Statement(@morning?.days else []).money_left - ring_up(@trip.basket, @prices).treats_with_tax()
 
 pub var is_uncounted = false
 

@@ -1,8 +1,8 @@
 // These play a week on the page.
 import test_tabs { BrowserTab, css, open_tab, wait }
 import ./player {
-  continue_from, drive_to, facing_south, facing_west, hold, open_muted, place_of, printed,
-  spin_until, steer_until,
+  continue_from, drive_to, facing_north, facing_south, facing_west, hold, numbers, open_muted,
+  place_of, printed, spin_until, steer_until,
 }
 import ./rules/floor_plan { treat_place }
 import ./rules/geometry { Point }
@@ -87,7 +87,7 @@ test "a reload keeps each day that has ended, and starts an unfinished one again
   expect tab.count(css(".craving")) == 2
 
   grab_at_the_front(tab, 780.0, "Soda")
-  expect heading(tab).last() == "$8.07 left"
+  expect heading(tab).last() == "$8.84 left"
   tab.reload()
   tab.click("Continue")
   expect setting(tab) == thursday and tab.count(css(".basket *")) == 0
@@ -210,4 +210,120 @@ test "a held key that closes the statement doesn't start a trip" {
   tab.key_down(key)
   tab.key_repeat(key)
   expect tab.is_visible("Start shopping")
+}
+
+// In this week's store, Thursday's cupcake is at the front, where Monday's soda was.
+const cupcake_seed = 2
+
+fn grab_and_melt_down(tab: BrowserTab, label: Str) {
+  grab_at_the_front(tab, 780.0, label)
+  end_the_day(tab)
+}
+
+fn saving(tab: BrowserTab) -> List<Text> { tab.texts(css(".sums + .saving")) }
+
+test "on Thursday the treat money and a meltdown's receipt go by the sale price" {
+  set_time_limit(120s)
+  tab = open_muted(frames_per_second: 20)
+  continue_from(tab, week_on(:thursday, cupcake_seed))
+  expect tab.texts(css(".money, .clock")) == ["0:00", "$10.00 left"]
+  grab_at_the_front(tab, 780.0, "Cupcake")
+  expect heading(tab).last() == "$8.22 left"
+
+  end_the_day(tab)
+  expect tab.is_visible("Meltdown!") and printed(tab, "Secretly grabbed") == ["Cupcake $1.65"]
+  expect printed(tab, "Sums") == ["Subtotal $1.65", "Treat tax 8% $0.13", "Total $1.78"]
+  expect saving(tab) == ["You saved $1.10"] and tab.texts(css(".total")) == ["Total $1.78"]
+
+  tab.reload()
+  tab.click("Continue")
+  end_the_day(tab)
+  expect saving(tab) == []
+  tab.click("See the statement")
+  expect tab.texts(css(".statement tbody tr:nth-child(4) td"))[3..] == ["$1.78", "$1.78"]
+  expect tab.texts(css(".total")) == ["Treat money: $8.22 left"]
+}
+
+test "Wednesday has no sale" {
+  set_time_limit(120s)
+  tab = open_muted(frames_per_second: 20)
+  continue_from(tab, week_on(:wednesday, seed_that_puts(:cupcake, :wednesday, 780, 834)))
+  grab_and_melt_down(tab, "Cupcake")
+  expect heading(tab) == ["Wednesday", "Before lunch", "$7.03 left"]
+  expect printed(tab, "Secretly grabbed") == ["Cupcake $2.75"] and saving(tab) == []
+  expect printed(tab, "Sums") == ["Subtotal $2.75", "Treat tax 8% $0.22", "Total $2.97"]
+}
+
+test "a single trip after an abandoned Friday has no sale, and Friday still has" {
+  set_time_limit(120s)
+  tab = open_muted(frames_per_second: 20)
+  continue_from(tab, week_on(:friday, seed_that_puts(:duck, :friday, 780, 834)))
+  tab.click("Pause")
+  tab.click("Abandon the cart")
+  tab.click("Skipped his nap")
+  tab.click("Start shopping")
+  drive_to(tab, 130.0, 160.0, facing_west)
+  drive_to(tab, 1354.0, 160.0, facing_north)
+  steer_until(tab, Vector { x: 1354.0, y: 165.0 }, facing_south, () => {
+    tab.count(css(".basket [data-item='Rubber duck']")) == 1
+  })
+
+  end_the_day(tab)
+  expect heading(tab) == [] and saving(tab) == []
+  expect printed(tab, "Secretly grabbed") == ["Rubber duck $3.25"]
+  expect printed(tab, "Sums")[1] == "Treat tax 8% $0.26"
+
+  tab.click("New trip")
+  tab.click("Continue")
+  grab_and_melt_down(tab, "'Rubber duck'")
+  expect heading(tab) == ["Friday", "Skipped his nap", "$7.89 left"]
+  expect printed(tab, "Secretly grabbed") == ["Rubber duck $1.95"]
+  expect saving(tab) == ["You saved $1.30"]
+}
+
+// These are days as the game saved them before there was a sale.
+const old_days: List<Text> = [
+  `{"basket":[{"treat":"balloon"}],"stars":0,"ticks":1547}`,
+  `{"basket":[],"stars":0,"ticks":1479}`,
+  `{"basket":[],"stars":0,"ticks":818}`,
+  `{"basket":[{"treat":"cupcake"}],"stars":0,"ticks":887}`,
+]
+
+fn continue_old_week(days_done: Size) -> BrowserTab {
+  tab = open_muted(frames_per_second: 20)
+  saved = `{"seed":2,"days":[`
+    + old_days[..days_done].join(",")
+    + `],"memories":[{"treat":"dinosaur","at":{"x":434,"y":310},"ticks_seen":42}]}`
+  tab.store(:local, "candy-aisle-week", saved)
+  tab.click("Continue")
+  tab
+}
+
+test "a week that was saved before there was a sale goes on as it was, and has the sale" {
+  set_time_limit(120s)
+  tab = continue_old_week(2)
+  expect heading(tab) == ["Wednesday", "Before lunch", "$4.61 left"]
+  expect tab.texts(css(".shopping-list li")).join(" ")
+    == "Bananas Carrots Cheese Fish Milk Coffee Pasta Soup Candles"
+  expect spots(tab).map(it => "{it.x},{it.y}").join(" ")
+    == "410,824 874,335 140,66 474,228 980,834 1094,325 954,610 954,440 954,300 1150,66 66,540 "
+      + "1534,430 1394,560 420,66"
+  expect tab.texts(css(".craving")) == ["Dinosaur"]
+  expect numbers(tab, ".memory", "points")[..2] == [434.0, 310.0]
+
+  end_the_day(tab)
+  tab.click("Next day")
+  tab.set_frame_rate(20)
+  grab_at_the_front(tab, 780.0, "Cupcake")
+  expect heading(tab).last() == "$2.83 left"
+}
+
+test "a Thursday that ended before there was a sale is on the statement as on its receipt" {
+  set_time_limit(120s)
+  tab = continue_old_week(4)
+  expect heading(tab) == ["Friday", "Skipped his nap", "$1.64 left"]
+  end_the_day(tab)
+  tab.click("See the statement")
+  expect tab.texts(css(".statement tbody tr:nth-child(4) td"))[3..] == ["$2.97", "$2.97"]
+  expect tab.texts(css(".total")) == ["Treat money: $1.64 left"]
 }

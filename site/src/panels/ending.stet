@@ -24,7 +24,7 @@ pub view Ending() {
       <Face expression={game.face} fuss={game.fuss}/>
       <h2>{verdict(@earned.size)}</h2>
       // A phone has no room for the receipt beside this, and it can be longer than the screen.
-      <p class="total">"Total ${ring_up(game.trip.basket, :usual).total}"</p>
+      <p class="total">"Total ${ring_up(game.trip.basket, game.prices).total}"</p>
       if game.is_new_best { <p class="new-best">"Your best yet in this mood!"</p> }
       if game.is_uncounted {
         <p role="alert">"Your week has moved on in another tab, so this trip doesn't count."</p>
@@ -61,6 +61,6 @@ pub view Ending() {
         <button on.click={game.new_trip()}>"New trip"</button>
       </div>
     </div>
-    <Printout trip={game.trip} prices={:usual}/>
+    <Printout trip={game.trip} prices={game.prices}/>
   </Modal>
 }

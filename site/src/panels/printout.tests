@@ -1,9 +1,11 @@
 // These draw the receipt outside a page, so they can try many carts without driving to each thing.
 import html
+import ../rules/autopilot { shop_carefully }
 import ../rules/cart { Steering }
 import ../rules/goods { Grocery, Item, Treat }
 import ../rules/trip { facing_west, fetch, morning, park, run, run_until, trip_for }
 import ../rules/vector { Vector }
+import ../rules/week { melt_down, prices_on, start_day, week_on }
 
 // The text of each row in one part of the receipt.
 fn printed(trip: Trip, part: Str, prices: Prices = :usual) -> List<Text> {
@@ -157,4 +159,33 @@ test "a near tantrum or a meltdown is blamed on a treat that was gone, which isn
   run(edit trip, 36)
   expect printed(trip, part) == ["Donut was gone {clock(trip.ticks)}"]
   expect printed(trip, "Secretly grabbed") == ["None"]
+}
+
+test "a meltdown on Friday is charged the sale prices" {
+  week = week_on(:friday, 1)
+  var trip = start_day(week)
+  expect trip.list.has(:milk)
+  for item in [Item.grocery(:milk), :treat(:duck), :treat(:toffee), :treat(:gumballs)] {
+    fetch(edit trip, item)
+  }
+
+  melt_down(edit trip)
+  prices = prices_on(week.today())
+  expect printed(trip, "Purchases", prices: prices) == ["Milk $3.59"]
+  expect printed(trip, "Secretly grabbed", prices: prices)
+    == ["Rubber duck $1.95", "Toffee $0.39", "Gumballs $0.45"]
+  expect printed(trip, "Sums", prices: prices)
+    == ["Subtotal $6.38", "Treat tax 8% $0.22", "Total $6.60"]
+  expect printed_saving(trip, prices) == "$1.86"
+}
+
+test "a paid Thursday with nothing grabbed has the usual prices, no tax and no saving" {
+  week = week_on(:thursday, 0)
+  var trip = start_day(week)
+  shop_carefully(edit trip)
+  prices = prices_on(week.today())
+  expect trip.has_paid and trip.basket.size == 9 and prices == :sale
+  expect printed(trip, "Purchases", prices: prices) == rows_for(trip.basket, 100)
+  expect printed(trip, "Sums", prices: prices)[1] == "Treat tax 8% $0.00"
+  expect printed_saving(trip, prices) is none
 }

@@ -27,8 +27,8 @@ pub fn Statement.new(days: [Day]) -> Statement {
   claim every i, day in days {
     result.rows[i].stars == day.stars
       and result.rows[i].seconds == day.ticks / 60
-      and result.rows[i].treats == ring_up(day.basket, :usual).treats_with_tax()
-      and result.rows[i].total == ring_up(day.basket, :usual).total
+      and result.rows[i].treats == ring_up(day.basket, day.prices).treats_with_tax()
+      and result.rows[i].total == ring_up(day.basket, day.prices).total
   }
 
   rows = days.map(figures_for)
@@ -43,7 +43,7 @@ pub fn Statement.new(days: [Day]) -> Statement {
 }
 
 fn figures_for(day: Day) -> Figures {
-  receipt = ring_up(day.basket, :usual)
+  receipt = ring_up(day.basket, day.prices)
   Figures {
     stars: day.stars,
     seconds: day.ticks / ticks_per_second,

@@ -1,4 +1,7 @@
+import ./autopilot { shop_carefully }
 import ./goods { Item, Treat }
+import ./trip { facing_west, fetch, park }
+import ./week { Week, finish, start_day }
 
 pub fn day(stars: Int, seconds: Size, treats: [Treat] = []) -> Day {
   basket = [Item.grocery(:milk)] + treats.map(it => Item.treat(it))
@@ -62,4 +65,25 @@ test "the best week has the most stars, then the least time, five paid trips and
 test "a cent is enough to overspend" {
   expect balance(week_of([1, 1, 1, 1, 1], 30, treats: a_cent_too_much).money_left)
     == "$0.01 overspent"
+}
+
+test "the sale lets a week be the best, though the usual prices would have overspent it" {
+  var week = Week(0), left = List<Text>()
+  grabs: List<Treat?> = [:balloon, none, none, :cupcake, :duck]
+  for grab in grabs {
+    var trip = start_day(week)
+    if grab is some(treat) { fetch(edit trip, :treat(treat)) }
+    park(edit trip, 130.0, 690.0, facing_west)
+    shop_carefully(edit trip)
+    finish(edit week, trip)
+    left.push("{Statement(week.days).money_left}")
+  }
+
+  expect left == ["4.61", "4.61", "4.61", "2.83", "0.72"]
+  var best = BestWeek {}
+  without_sale = Statement(week.days.map(it => Day { ..it, prices: :usual }))
+  best.offer(without_sale)
+  expect balance(without_sale.money_left) == "$1.87 overspent" and best.score is none
+  best.offer(Statement(week.days))
+  expect best.score is not none
 }

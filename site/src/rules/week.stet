@@ -3,22 +3,31 @@ import json { Json }
 import random
 import ./craving { Memory }
 import ./floor_plan { Distraction }
-import ./goods { Grocery, Item }
+import ./goods { Grocery, Item, Prices }
 import ./layout { Layout }
 import ./stars { stars_for }
 import ./temper { Mood }
 import ./trip { Trip, shopping_list }
 
-pub table Weekday | label: Str  | mood: Mood {
-  monday          | "Monday"    | :rested
-  tuesday         | "Tuesday"   | :rested
-  wednesday       | "Wednesday" | :hungry
-  thursday        | "Thursday"  | :hungry
-  friday          | "Friday"    | :overtired
+pub table Weekday | label: Str  | mood: Mood | prices: Prices {
+  monday          | "Monday"    | :rested    | :usual
+  tuesday         | "Tuesday"   | :rested    | :usual
+  wednesday       | "Wednesday" | :hungry    | :usual
+  thursday        | "Thursday"  | :hungry    | :sale
+  friday          | "Friday"    | :overtired | :sale
 }
 
-// How a day ended. One that ended in a meltdown has no stars.
-pub data Day { basket: List<Item>, stars: Int, ticks: Size } where 0 <= stars <= 5
+// A single trip has no day.
+pub fn prices_on(day: Weekday?) -> Prices {
+  claim (result == :sale) == (day is some(:thursday | :friday))
+
+  day?.prices else :usual
+}
+
+// How a day ended. One that ended in a meltdown has no stars. It keeps the prices of its receipt,
+// since a Thursday or a Friday that was saved before there was a sale was charged the usual ones.
+pub data Day { basket: List<Item>, stars: Int, ticks: Size, prices: Prices = :usual }
+  where 0 <= stars <= 5
 
 // The seed settles each day's list and store, so they're the same after a reload.
 pub type Week {
@@ -80,11 +89,12 @@ pub fn Week.end_day(edit self, morning: Week, trip: Trip) -> Bool {
   claim result == (old self == morning and old @days.size < 5 and trip.is_over())
   claim result or identical(self, old self)
 
-  // A day is added once, with the cart that its receipt is printed from, and no other day changes.
+  // A day is added once, with the cart and the prices of its receipt, and no other day changes.
   claim if result {
     @days.last() is some(day)
       and @days == old @days + [day]
       and day.basket == trip.basket
+      and day.prices == prices_on(morning.today())
       and day.ticks == trip.ticks
       and day.stars == stars_for(trip).size
       and (day.stars > 0) == trip.has_paid
@@ -92,11 +102,22 @@ pub fn Week.end_day(edit self, morning: Week, trip: Trip) -> Bool {
       and @seed == old @seed
   }
 
+  // Only the fourth and fifth days are ever added at sale prices, and they always are.
+  claim if result {
+    @days.last() is some(day) and (day.prices == :sale) == (@days.size >= 4)
+  }
+
   // The same morning can never be counted again.
   claim if result { self != morning }
 
   if self != morning or @today() is none or not trip.is_over() { return false }
-  @days.push(Day { basket: trip.basket, stars: stars_for(trip).size, ticks: trip.ticks })
+  @days.push(Day {
+    basket: trip.basket,
+    stars: stars_for(trip).size,
+    ticks: trip.ticks,
+    prices: prices_on(@today()),
+  })
+
   @memories = trip.toddler.memories()
   true
 }

@@ -66,6 +66,7 @@ test "a week is five days, each with its own mood and list, and a meltdown ends 
   }
 
   expect trips.map(it => it.temper.mood) == [:rested, :rested, :hungry, :hungry, :overtired]
+  expect week.days.map(it => it.prices) == [:usual, :usual, :usual, :sale, :sale]
   expect Set.of(trips.map(it => it.list)).size == 5
   expect trips.all(it => Set.of(it.list).size == 9 and it.list.has(:candles))
   expect week.days.map(it => it.stars) == [0, 0, 0, 0, 0]
