@@ -83,7 +83,7 @@ test "a reload keeps each day that has ended, and starts an unfinished one again
   expect tab.has_text(css(".week-note"), "It's Thursday in your week.")
   tab.click("Continue")
   thursday = setting(tab)
-  expect heading(tab) == ["Thursday", "Before lunch", "$10.00 left"]
+  expect heading(tab) == ["Thursday", "Before lunch", "Treats 40% off", "$10.00 left"]
   expect tab.count(css(".craving")) == 2
 
   grab_at_the_front(tab, 780.0, "Soda")
@@ -226,7 +226,8 @@ test "on Thursday the treat money and a meltdown's receipt go by the sale price"
   set_time_limit(120s)
   tab = open_muted(frames_per_second: 20)
   continue_from(tab, week_on(:thursday, cupcake_seed))
-  expect tab.texts(css(".money, .clock")) == ["0:00", "$10.00 left"]
+  expect heading(tab) == ["Thursday", "Before lunch", "Treats 40% off", "$10.00 left"]
+  expect tab.texts(css(".clock, .speech")) == ["0:00", "Steer to start"]
   grab_at_the_front(tab, 780.0, "Cupcake")
   expect heading(tab).last() == "$8.22 left"
 
@@ -276,7 +277,7 @@ test "a single trip after an abandoned Friday has no sale, and Friday still has"
   tab.click("New trip")
   tab.click("Continue")
   grab_and_melt_down(tab, "'Rubber duck'")
-  expect heading(tab) == ["Friday", "Skipped his nap", "$7.89 left"]
+  expect heading(tab) == ["Friday", "Skipped his nap", "Treats 40% off", "$7.89 left"]
   expect printed(tab, "Secretly grabbed") == ["Rubber duck $1.95"]
   expect saving(tab) == ["You saved $1.30"]
 }
@@ -321,7 +322,7 @@ test "a week that was saved before there was a sale goes on as it was, and has t
 test "a Thursday that ended before there was a sale is on the statement as on its receipt" {
   set_time_limit(120s)
   tab = continue_old_week(4)
-  expect heading(tab) == ["Friday", "Skipped his nap", "$1.64 left"]
+  expect heading(tab) == ["Friday", "Skipped his nap", "Treats 40% off", "$1.64 left"]
   end_the_day(tab)
   tab.click("See the statement")
   expect tab.texts(css(".statement tbody tr:nth-child(4) td"))[3..] == ["$2.97", "$2.97"]

@@ -1,10 +1,12 @@
 import test_tabs { BrowserTab, css, wait }
 import ./player {
-  cart_degrees, cart_place, hold, numbers, open_on_phone, places_of, screen_sizes, start_on_phone,
+  cart_degrees, cart_place, continue_from, hold, numbers, open_on_phone, places_of, screen_sizes,
+  start_on_phone,
 }
 import ./rules/floor_plan
 import ./rules/geometry { Point }
 import ./rules/goods { Treat }
+import ./rules/week { week_on }
 
 with test_tabs
 
@@ -110,8 +112,9 @@ test "on any screen, the toddler is in sight and uncovered all the way round the
   set_time_limit(480s)
   tab = open_on_phone()
 
-  // In a week, the dashboard is a line taller.
-  tab.tap(each("Start shopping", "Shop a week"))
+  // In a week, the dashboard is a line taller, and a sale adds another on a narrow phone.
+  button = each("Start shopping", "Shop a week", "Continue")
+  if button == "Continue" { continue_from(tab, week_on(:thursday, 0)) } else { tab.tap(button) }
 
   // Each leg has a key, how long it's held, and roughly where the cart then comes to rest.
   for (key, time, x, y) in [

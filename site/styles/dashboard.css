@@ -109,6 +109,7 @@
   white-space: nowrap;
 }
 
+.today .sale { color: var(--sun); font-weight: 700; }
 .today .overspent { color: #ff9cc8; }
 
 @media (prefers-reduced-motion: no-preference) {
@@ -132,6 +133,12 @@
   .shopping-list .item-icon { width: 100%; }
   .clock { font-size: 18px; }
   .today { font-size: 12px; }
+}
+
+/* A sale always takes a second line here, so the store doesn't jump when the money's text grows. */
+@media (max-width: 440px) {
+  .today:has(.sale) { display: grid; grid-template-columns: 1fr 1fr; gap: 2px 1.1em; }
+  .today:has(.sale) > :nth-child(odd) { justify-self: end; }
 }
 
 @media (max-width: 374px) {

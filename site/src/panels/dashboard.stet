@@ -1,6 +1,7 @@
 // The bar above the store: how he's doing, what he wants, and what's left to buy.
 import icons { Icon }
 import ../game
+import ../rules/goods { sale_percent }
 import ../rules/statement { balance }
 import ../rules/ticks { clock }
 import ../scene/goods_art { ItemIcon }
@@ -33,6 +34,7 @@ pub view Dashboard() {
       <p class="today">
         <b>{day.label}</b>
         <span>{day.mood.label}</span>
+        if game.prices == :sale { <span class="sale">"Treats {sale_percent}% off"</span> }
         <span class.overspent={game.money_left < 0.00}>
           <span class="wide-only">"Treat money: "</span>
           <b class="money">{balance(game.money_left)}</b>

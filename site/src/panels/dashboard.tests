@@ -3,8 +3,9 @@ import ../player {
   continue_from, open_on_phone, drive_to, facing_south, facing_west, hold, screen_sizes,
   start_on_phone, start_trip, steer_until,
 }
+import ../rules/statement { day }
 import ../rules/vector { Vector }
-import ../rules/week { spendthrift_week }
+import ../rules/week { spendthrift_week, week_after }
 
 with test_tabs
 
@@ -70,10 +71,32 @@ test "on any screen, nothing on the dashboard is cut off or covers anything else
   expect screen_sizes().filter(((width, height)) => not fits(tab, width, height)) == []
 }
 
-test "on any screen, the day and the treat money fit on the dashboard too" {
+test "on any screen, the day, the sale and the treat money fit on the dashboard too" {
   set_time_limit(120s)
   tab = open_on_phone()
   continue_from(tab, spendthrift_week(4))
   expect tab.texts(css(".today b")) == ["Friday", "$195.20 overspent"]
+    and tab.is_visible("Treats 40% off")
   expect screen_sizes().filter(((width, height)) => not fits(tab, width, height)) == []
+
+  // This is the narrowest screen that has them all on one line.
+  expect fits(tab, 441, 800)
+}
+
+test "on the narrowest phone, Friday's dashboard shows the day, the sale and the overspending" {
+  set_time_limit(120s)
+  tab = open_on_phone()
+  tab.resize(320, 568)
+  continue_from(tab, week_after([
+    day(5, 40, treats: [:donut, :lollipop]),
+    day(5, 61, treats: [:donut]),
+    day(5, 9, treats: [:dinosaur]),
+    day(4, 30),
+  ]))
+  for text in ["Friday", "Skipped his nap", "Treats 40% off", "$7.77 overspent"] {
+    expect tab.is_visible(text)
+  }
+
+  expect fits(tab, 320, 568)
+  expect tab.bounding_boxes(css(".today > *")).all(it => 0.0 <= it.x <= 320.0 - it.width)
 }
