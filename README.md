@@ -94,7 +94,7 @@ are about calls that return. It isn't proved that nothing panics. The proofs cou
   empty upsets him.
 
 **The receipt matches the cart item for item, and adds up to the cent.**
-- Proved: each item is on the receipt as often as it's in the cart, at its shelf price, with
+- Proved: each item is on the receipt as often as it's in the cart, at that day's price, with
   groceries as purchases and treats as grabbed. The lines add up to the subtotal, the tax is 8% of
   the treats to the nearest cent, and the total is their sum.
 - Proved: nothing leaves the cart or is in it twice, and its groceries are all from the list, which
@@ -104,11 +104,24 @@ are about calls that return. It isn't proved that nothing panics. The proofs cou
   and how long that takes, and the printing. Tests read back every printed row for generated carts,
   for one of everything in the store, and for a trip with a near tantrum of each kind.
 
+**The sale is on Thursday's and Friday's treats, and changes only money.**
+- Proved: those two days have sale prices, and no other day or single trip does. A sale price is 60%
+  of a treat's usual one to the nearest cent, so nothing is dearer or free. Groceries keep their
+  usual prices.
+- Proved: the saving is the cart at its usual prices, less the subtotal. There's one just when he
+  grabbed something in the sale.
+- Only tested: that the page rings up each trip at its day's prices, the words on the dashboard and
+  the receipt, and weeks that were saved before the sale.
+- Only tested: that the same driving ends the same way. A trip is never told the prices, and four
+  Thursdays and Fridays are replayed against how they ended before there was a sale.
+
 **The statement matches the five receipts to the cent, and counts each day once.**
 - Proved: a trip is added to a week just if it's over and the week is unfinished and still as it was
-  that morning, so never twice. It's kept with its cart, stars and time, and no earlier day changes.
+  that morning, so never twice. It's kept with its cart, its weekday's prices, its stars and its
+  time, and no earlier day changes.
 - Proved: the statement has one row for each day, with the total and the treats with tax of that
-  cart's receipt. Each column adds up, and what's left is $10.00 less the treats.
+  cart's receipt, at the prices that were kept. Each column adds up, and what's left is $10.00 less
+  the treats.
 - Proved: the best week is replaced just by one with five paid trips and no overspending that has
   more stars, or as many in less time.
 - Only tested: that the page saves each day and the best week, what it does after a reload or beside

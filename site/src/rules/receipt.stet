@@ -36,10 +36,15 @@ pub fn ring_up(cart: [Item], prices: Prices) -> Receipt {
   // Nobody pays for more or less than they wheel out.
   claim result.subtotal.units == cart.sum(it => it.price_at(prices).units)
 
+  // What was saved is the difference from the usual prices, before tax.
+  claim result.saving().units == cart.sum(it => it.price().units) - result.subtotal.units
+
   var purchases = List<Line>(), grabbed = List<Line>()
   for at, item in cart {
     invariant purchases.sum(it => it.price.units) + grabbed.sum(it => it.price.units)
       == cart[..at].sum(it => it.price_at(prices).units)
+    invariant purchases.sum(it => it.price.units) + grabbed.sum(it => it.item.price().units)
+      == cart[..at].sum(it => it.price().units)
 
     line = Line { item, price: item.price_at(prices) }
     if item is :grocery(_) { purchases.push(line) } else { grabbed.push(line) }
@@ -59,6 +64,9 @@ pub fn Receipt.treats_with_tax(self) -> Usd {
 
 // This is what the sale took off the treats, before tax.
 pub fn Receipt.saving(self) -> Usd {
+  // There's a saving just when he grabbed something in the sale.
+  claim if @prices == :sale and not @grabbed.is_empty() { result > 0.00 } else { result == 0.00 }
+
   Usd.units(@grabbed.sum(it => it.item.price().units) - cents(@grabbed))
 }
 
