@@ -61,9 +61,13 @@ until you steer, and a meltdown ends only that day.
 
 ## The rules, and how they're checked
 
-The rules are in site/src/rules, apart from the drawings in scene/ and the screens in panels/. Claims
-are about calls that return. It isn't proved that nothing panics. The proofs count time in ticks, at
-60 a second, and take his seat and gaze as the cart gives them. They stop before anything is drawn.
+The rules are in site/src/rules. The game moves in ticks, at 60 a second, and the store is 1,600
+units wide. Every proof below has the same limits:
+- It covers the rules, and not the page that uses them. It's only tested that the page hands them
+  the right cart, day, prices and mood, and that it draws and saves their answers.
+- It takes where he sits and which way he looks from the cart's motion, which is only tested.
+- It believes a saved week or record that's well formed, even one that was edited by hand.
+- It says nothing if the game stops on an error, and it isn't proved that it never does.
 
 **He craves only what he has seen, and shelves block his view.**
 - Proved: he can see a thing just when it's within 340 units and 45 degrees of his gaze, and the
@@ -76,7 +80,7 @@ are about calls that return. It isn't proved that nothing panics. The proofs cou
 - Proved: he remembers a craving just where he last saw it while undistracted.
 - Proved: he goes to bed with two of his cravings, or all if fewer, and leaves out none that's
   stronger. He wakes with just those, at the places that he remembered, and with none on Monday. His
-  other rings, his fuss, the cart and the distractions start afresh.
+  other rings, his fuss and the distractions start afresh, and the cart starts empty.
 - Proved, of each tick of a trip: he's distracted just when he can see a distraction that has some
   of its five seconds left. Only watching uses them up, and nothing gives them back.
 - Only tested: that he faces backward, that every treat is on display where he can see and grab it,
@@ -94,9 +98,9 @@ are about calls that return. It isn't proved that nothing panics. The proofs cou
   empty upsets him.
 
 **The receipt matches the cart item for item, and adds up to the cent.**
-- Proved: each item is on the receipt as often as it's in the cart, at that day's price, with
-  groceries as purchases and treats as grabbed. The lines add up to the subtotal, the tax is 8% of
-  the treats to the nearest cent, and the total is their sum.
+- Proved, at usual prices and at sale prices: each item is on the receipt as often as it's in the
+  cart, with groceries as purchases and treats as grabbed. The lines add up to the subtotal, the tax
+  is 8% of the treats to the nearest cent, and the total is the subtotal plus the tax.
 - Proved: nothing leaves the cart or is in it twice, and its groceries are all from the list, which
   never changes. Each is picked only within its circle. Paying happens only at the checkout, with
   nothing missing, and the cart doesn't change after that or a meltdown.
@@ -105,54 +109,57 @@ are about calls that return. It isn't proved that nothing panics. The proofs cou
   for one of everything in the store, and for a trip with a near tantrum of each kind.
 
 **The sale is on Thursday's and Friday's treats, and changes only money.**
-- Proved: those two days have sale prices, and no other day or single trip does. A sale price is 60%
-  of a treat's usual one to the nearest cent, so nothing is dearer or free. Groceries keep their
-  usual prices.
+- Proved: of the five days, just those two have sale prices. A sale price is 60% of a treat's usual
+  one to the nearest cent, so nothing is dearer or free. Groceries keep their usual prices.
 - Proved: the saving is the cart at its usual prices, less the subtotal. There's one just when he
   grabbed something in the sale.
-- Only tested: that the page rings up each trip at its day's prices, the words on the dashboard and
-  the receipt, and weeks that were saved before the sale.
+- Only tested: that a single trip has no sale, the words on the dashboard and the receipt, and weeks
+  that were saved before the sale.
 - Only tested: that the same driving ends the same way. A trip is never told the prices, and four
   Thursdays and Fridays are replayed against how they ended before there was a sale.
 
 **The statement matches the five receipts to the cent, and counts each day once.**
-- Proved: a trip is added to a week just if it's over and the week is unfinished and still as it was
-  that morning, so never twice. It's kept with its cart, its weekday's prices, its stars and its
+- Proved: a trip is added to an unfinished week just if the trip is over and the week still matches
+  the page's copy from that morning. It's kept with its cart, its weekday's prices, its stars and its
   time, and no earlier day changes.
 - Proved: the statement has one row for each day, with the total and the treats with tax of that
   cart's receipt, at the prices that were kept. Each column adds up, and what's left is $10.00 less
   the treats.
 - Proved: the best week is replaced just by one with five paid trips and no overspending that has
   more stars, or as many in less time.
-- Only tested: that the page saves each day and the best week, what it does after a reload or beside
-  a second tab, the money on the dashboard, and the printing. One test plays a whole week with
-  reloads, and compares the statement with its five receipts.
+- Only tested: that a day counts just once after a reload or beside a second tab, the money on the
+  dashboard, and the printing. One test plays a whole week with reloads, and compares the statement
+  with its five receipts.
 
 **The store changes each night.**
 - Proved, of a night's moves: a treat stays put, or goes to one of the treats' spots that was empty.
-- Only tested: that at least eight move, never two to one spot, that the candy aisle keeps four, and
-  each day's mood and list. Every spot is tested for being seen and grabbed, out of view at the door,
-  and clear of the signs and the goods.
+- Only tested: that each day's store follows from the day before's, that at least eight move, never
+  two to one spot, that the candy aisle keeps four, and each day's mood and list. Every spot is tested
+  for being seen and grabbed, out of view at the door, and clear of the signs and the goods.
 - Only tested: that a careful player can finish any day. An autopilot finishes generated days, with
   any two waking cravings.
 
 **His fuss, the stars and the records.**
 - Proved, of each tick of a trip: he melts down just at 100% fuss, and can't be at 70% without a near
   tantrum on record. None is ever struck off.
-- Proved, of the step that weighs his troubles: it notes one near tantrum when his fuss reaches 70%,
-  and no more until that has been below 50%. With no troubles, a distraction eases his boredom and
-  never raises his fuss.
-- Proved: a trip earns stars just when it's paid for. A record is replaced just by more stars, or as
-  many in less time, and never by a trip in another mood.
-- Only tested: that each tick hands that step the right troubles, how much each adds, which one is
-  blamed, which stars are earned, and that the page saves the record.
+- Proved, of the rule that updates his fuss: it notes one near tantrum when that reaches 70%, and no
+  more until it has been below 50%. If it's told that he's distracted and nothing is upsetting him,
+  his boredom eases and his fuss doesn't rise.
+- Only tested: that a trip tells that rule when he's distracted and what's upsetting him, how much
+  each upset adds, and which one is blamed. So it's only tested that a distraction calms him in play.
+- Proved: a trip earns stars just when it's paid for. Each mood has its own record, which is replaced
+  just by more stars, or as many in less time.
+- Only tested: which stars are earned, and that a trip counts toward the mood that it was played in.
 
 The cart's motion, the clock, his face, the controls and the layout are only tested. An autopilot
 finishes generated lists in every mood, a random driver plays trips to their end, and page tests play
-whole trips by the keys. The dashboard and the view are measured on 18 sizes of touch screen. Tests
-check each sound's tones and when it's due, but nobody has listened to them. Saved records are
-checked at run time, as they're read. The three single-trip records are all ignored if any is damaged.
-The week and the best week are each saved apart from those, and a damaged one costs only itself.
+whole trips by the keys. The view and the dashboard are measured on 18 sizes of touch screen, though
+the dashboard only while he has no cravings. Tests check each sound's tones and when it's due, but
+nobody has listened to them.
+
+Saves are checked for damage as they're read. The three single-trip records are all ignored if any is
+damaged. The week and the best week are each saved apart from those, and a damaged one costs only
+itself.
 
 ## Choices where the brief is silent
 
