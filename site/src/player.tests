@@ -1,6 +1,6 @@
 // Helpers that play the game as a person does: by the keys, and by what's drawn.
 import json
-import test_tabs { BrowserTab, becomes_true, css, open_blank_tab, open_tab, wait }
+import test_tabs { BoundingBox, BrowserTab, becomes_true, css, open_blank_tab, open_tab, wait }
 import ./rules/autopilot { route }
 import ./rules/geometry { Point }
 import ./rules/goods { Grocery }
@@ -140,4 +140,9 @@ pub fn do_the_shopping(tab: BrowserTab) {
 
   expect tab.is_visible("That's everything. To the checkout!") and tab.is_visible("Pay here")
   wait(3s)
+}
+
+pub fn is_inside(inner: BoundingBox, outer: BoundingBox) -> Bool {
+  outer.x <= inner.x <= outer.x + outer.width - inner.width
+    and outer.y <= inner.y <= outer.y + outer.height - inner.height
 }

@@ -1,0 +1,79 @@
+import test_tabs { BrowserTab, becomes_true, css, wait }
+import ../player {
+  cart_place, continue_from, drive_to, facing_west, hold, is_inside, open_on_phone, start_on_phone,
+  steer_until,
+}
+import ../rules/geometry { Point }
+import ../rules/vector { Vector }
+import ../rules/week { week_on }
+
+with test_tabs
+
+// Whether each match is wholly in the store's window, and clear of the map.
+fn can_see(tab: BrowserTab, selector: Str) -> Bool {
+  (stage, map) = (tab.bounding_box(css(".stage")), tab.bounding_box(css(".minimap")))
+  tab.bounding_boxes(css(selector)).all(it => is_inside(it, stage) and not it.overlaps(map))
+}
+
+fn slide(tab: BrowserTab, key: Str, time: Duration) {
+  hold(tab, key, time)
+  wait(1500ms)
+}
+
+test "from the corner by the bakery, the cupcake that he stares at can be seen with its ring" {
+  set_time_limit(120s)
+  tab = start_on_phone()
+  slide(tab, "left", 200ms)
+  slide(tab, "up", 2500ms)
+  expect cart_place(tab).rounded().is_within(15, Point { x: 127, y: 142 })
+  hold(tab, "q", 400ms)
+  expect becomes_true(1s, () => tab.is_visible("Ooh?"))
+  for (width, height) in [(375, 667), (320, 568), (360, 640), (390, 664)] {
+    tab.resize(width, height)
+    expect tab.count(css(".treat[data-name=Cupcake] .gauge")) == 1
+    expect can_see(tab, ".treat[data-name=Cupcake], .family, .speech")
+    expect tab.is_visible(css(".minimap"))
+  }
+}
+
+// This leaves him by the bakery, facing west. Bread is on the list, and he remembers both of his
+// cravings along the back of the store.
+fn go_to_the_back_wall() -> BrowserTab {
+  tab = open_on_phone()
+  tab.resize(320, 568)
+  continue_from(tab, week_on(:friday, 14, cravings: [:cupcake, :donut]))
+  hold(tab, "e", 400ms)
+  slide(tab, "left", 200ms)
+  slide(tab, "up", 2500ms)
+  tab
+}
+
+test "on the narrowest phone, the cart and his shouts can be seen all along the back wall" {
+  set_time_limit(120s)
+  tab = go_to_the_back_wall()
+  var shouts = 0
+  tab.key_down("right")
+  for _ in 0..25 {
+    wait(200ms)
+    expect can_see(tab, ".family, .speech")
+    if tab.is_visible("CAKE!") or tab.is_visible("DOH-DOH!") { shouts += 1 }
+  }
+
+  expect shouts >= 5 and cart_place(tab).x > 1200.0 and cart_place(tab).y < 170.0
+}
+
+test "on the narrowest phone, the bread can be seen as it's picked from either side" {
+  set_time_limit(120s)
+  tab = go_to_the_back_wall()
+  tab.set_frame_rate(20)
+  x = each(285.0, 375.0)
+  drive_to(tab, x, 165.0, facing_west)
+  bread = ".grocery[data-name=Bread]"
+  steer_until(tab, Vector { x, y: 95.0 }, facing_west, () => tab.count(css("{bread} .gauge")) == 1)
+  for _ in 0..7 {
+    expect can_see(tab, bread)
+    wait(100ms)
+  }
+
+  expect becomes_true(1s, () => tab.texts(css("del")).has("Bread"))
+}
