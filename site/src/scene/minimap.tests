@@ -1,11 +1,11 @@
-import test_tabs { BrowserTab, becomes_true, css, wait }
+import test_tabs { BoundingBox, BrowserTab, becomes_true, css, wait }
 import ../player {
-  cart_place, continue_from, drive_to, facing_west, hold, is_inside, open_on_phone, start_on_phone,
-  steer_until,
+  cart_place, continue_from, drive_to, facing_west, hold, is_inside, open_muted, open_on_phone,
+  screen_sizes, start_on_phone, steer_until,
 }
 import ../rules/geometry { Point }
 import ../rules/vector { Vector }
-import ../rules/week { week_on }
+import ../rules/week { spendthrift_week, week_on }
 
 with test_tabs
 
@@ -76,4 +76,50 @@ test "on the narrowest phone, the bread can be seen as it's picked from either s
   }
 
   expect becomes_true(1s, () => tab.texts(css("del")).has("Bread"))
+}
+
+// Whatever can be seen of the store is in its window, so a map that's clear of that hides nothing.
+fn has_a_place_of_its_own(tab: BrowserTab, width: Int, height: Int) -> Bool {
+  map = tab.bounding_box(css(".minimap"))
+  others = tab.bounding_boxes(
+    css(".stage, button, .dashboard :is(.face, .fuss, .cravings, ul, .clock, .today > *)")
+  )
+  map.width >= 140.0
+    and map.height >= 80.0
+    and is_inside(map, BoundingBox { x: 0.0, y: 0.0, width: F64(width), height: F64(height) })
+    and not others.any(it => it.overlaps(map))
+}
+
+test "every small screen has a whole map, which covers no part of the store and never moves" {
+  set_time_limit(120s)
+  is_touch = each(true, false)
+  tab = if is_touch { open_on_phone() } else { open_muted() }
+  if each(true, false) {
+    continue_from(tab, spendthrift_week(4))
+  } else {
+    tab.click("Start shopping")
+  }
+
+  sizes = screen_sizes()
+    + [(740, 900), (741, 900), (900, 1200), (901, 1200), (600, 600), (900, 700)]
+    + [(1280, 560), (1280, 561), (1280, 644), (1280, 645)]
+  var places = List<((Int, Int), BoundingBox)>()
+  for (width, height) in sizes {
+    tab.resize(width, height)
+    is_small = width <= 900 or height <= (if is_touch { 644 } else { 560 })
+    expect tab.is_visible(css(".minimap")) == is_small
+    if is_small {
+      places.push(((width, height), tab.bounding_box(css(".minimap"))))
+    }
+
+    expect not is_small or has_a_place_of_its_own(tab, width, height)
+  }
+
+  hold(tab, "up", 200ms)
+  hold(tab, "right", 4s)
+  expect cart_place(tab).x > 900.0
+  for ((width, height), place) in places {
+    tab.resize(width, height)
+    expect tab.bounding_box(css(".minimap")) == place
+  }
 }
