@@ -32,6 +32,11 @@ been tried only in Chromium.
   to speed up, stop or turn there.
 - A finished trip earns up to five stars. The browser keeps your best in each of his three moods.
 
+## The screen
+
+- A screen that's too small for the whole store has a map, which never covers the store and never
+  moves. It's beside the list on an upright screen, and in a strip to the right on a sideways one.
+
 ## Shopping a week
 
 "Shop a week" is five trips, each with its own list. He's "Just napped" on Monday and Tuesday,

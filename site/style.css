@@ -5,6 +5,7 @@
 @import "./styles/posters.css";
 @import "./styles/ending.css";
 @import "./styles/stage.css";
+@import "./styles/minimap.css";
 
 @palette { color: #d6246e }
 

@@ -2,11 +2,10 @@
 import icons { Icon }
 import ./controls { Control, Stick }
 import ./game
-import ./scene/minimap { Minimap }
 import ./scene/scene { Scene }
 
 pub view Stage() {
-  <div class="stage" class.alarmed={game.trip.temper.is_on_the_brink}>
+  <div class="controls">
     <div
       class="touchpad"
       on.pointerdown={controls.grab_stick(event)}
@@ -14,10 +13,9 @@ pub view Stage() {
       on.pointerup={controls.lift(event)}
       on.pointercancel={controls.lift(event)}
     >
-      <Scene/>
+      <div class="stage" class.alarmed={game.trip.temper.is_on_the_brink}><Scene/></div>
       if game.phase == :shopping and controls.stick is some(stick) { <Joystick stick={stick}/> }
     </div>
-    <Minimap/>
     <div class="spinners">
       <SpinButton control={:spin_left} aria-label="Spin left">
         <Icon name={icons.rotate_ccw}/>

@@ -133,3 +133,13 @@ test "on any screen, the toddler is in sight and uncovered all the way round the
       == []
   }
 }
+
+test "a drag steers from the strip that the map is in, too" {
+  set_time_limit(120s)
+  tab = start_on_phone()
+  tab.resize(667, 375)
+  tab.finger_down(css(".touchpad"), 580.0, 40.0)
+  tab.finger_move(css(".touchpad"), 640.0, 40.0)
+  wait(500ms)
+  expect cart_place(tab).x > 200.0
+}

@@ -1,12 +1,7 @@
 /* The window onto the store, and the controls for fingers. */
 
-.stage {
-  position: relative;
-  overflow: clip;
-  container-type: size;
-  user-select: none;
-  -webkit-user-select: none;
-}
+.controls { position: relative; user-select: none; -webkit-user-select: none; }
+.stage { position: absolute; inset: 0; overflow: clip; container-type: size; }
 
 .touchpad, .joystick {
   position: absolute;
@@ -38,27 +33,6 @@
 }
 
 .joystick { fill: #fff5; stroke: #33243a88; stroke-width: 2; pointer-events: none; }
-
-.minimap {
-  display: none;
-  position: absolute;
-  top: 6px;
-  right: 10px;
-  width: 140px;
-  border: 2px solid var(--ink);
-  border-radius: 8px;
-  background: #fffaf0e0;
-  pointer-events: none;
-}
-
-.minimap.on-left { left: 10px; }
-.minimap .map-treat { fill: #e5156f; }
-.minimap .goal { fill: var(--leaf); }
-.minimap .you { fill: var(--sun); stroke: var(--ink); stroke-width: 20; }
-
-@media (max-width: 900px), (max-height: 560px), (any-pointer: coarse) and (max-height: 644px) {
-  .minimap { display: block; }
-}
 
 .spinners { display: none; position: absolute; right: 14px; bottom: 12px; gap: 12px; }
 

@@ -5,6 +5,7 @@ import ../rules/goods { sale_percent }
 import ../rules/statement { balance }
 import ../rules/ticks { clock }
 import ../scene/goods_art { ItemIcon }
+import ../scene/minimap { Minimap }
 import ../sound
 import ./face { Face }
 
@@ -30,6 +31,7 @@ pub view Dashboard() {
         <Icon name={icons.pause}/>
       </button>
     </div>
+    <Minimap/>
     if game.today is some(day) {
       <p class="today">
         <b>{day.label}</b>

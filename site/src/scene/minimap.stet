@@ -1,5 +1,5 @@
-// A plan of the whole store, for screens that can show only part of it. It keeps to the corner
-// that the cart is further from.
+// A plan of the whole store, for screens that can show only part of it. It stays outside the
+// store's window, where it can hide nothing.
 import ../game
 import ../rules/floor_plan { checkout, fixtures, grocery_place }
 import ./shapes { Rectangle }
@@ -7,7 +7,6 @@ import ./shapes { Rectangle }
 pub view Minimap() {
   <svg
     class="minimap"
-    class.on-left={game.trip.seat().x > floor_plan.width / 2}
     viewBox="0 0 {floor_plan.width} {floor_plan.height}"
     role="img"
     aria-label="Map"

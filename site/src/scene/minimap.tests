@@ -44,7 +44,7 @@ fn go_to_the_back_wall() -> BrowserTab {
   continue_from(tab, week_on(:friday, 14, cravings: [:cupcake, :donut]))
   hold(tab, "e", 400ms)
   slide(tab, "left", 200ms)
-  slide(tab, "up", 2500ms)
+  slide(tab, "up", 2400ms)
   tab
 }
 
