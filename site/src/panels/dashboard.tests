@@ -1,7 +1,7 @@
 import test_tabs { BrowserTab, becomes_true, css, wait }
 import ../player {
-  continue_from, open_on_phone, drive_to, facing_south, facing_west, hold, screen_sizes,
-  start_on_phone, start_trip, steer_until,
+  cart_degrees, cart_place, continue_from, open_on_phone, drive_to, facing_south, facing_west, hold,
+  screen_sizes, start_on_phone, start_trip, steer_until,
 }
 import ../rules/statement { day }
 import ../rules/vector { Vector }
@@ -99,4 +99,52 @@ test "on the narrowest phone, Friday's dashboard shows the day, the sale and the
 
   expect fits(tab, 320, 568)
   expect tab.bounding_boxes(css(".today > *")).all(it => 0.0 <= it.x <= 320.0 - it.width)
+}
+
+// This finger is the last one, so that the others are free to rest anywhere.
+fn tap_with_a_spare_finger(tab: BrowserTab, button: Str) {
+  tab.finger_down(button, 22.0, 22.0, finger: 10)
+  tab.finger_up(finger: 10)
+}
+
+fn is_muted(tab: BrowserTab) -> Bool { tab.attribute("Mute", "aria-pressed") == "true" }
+
+test "Pause works while a finger drags in the store, and lifting that finger presses nothing" {
+  set_time_limit(120s)
+  tab = start_on_phone()
+  tab.finger_down(css(".touchpad"), 100.0, 300.0)
+  tab.finger_move(css(".touchpad"), 160.0, 300.0)
+  wait(500ms)
+  tap_with_a_spare_finger(tab, "Pause")
+  expect tab.is_visible("Deep breaths")
+  wait(2s)
+  tab.finger_up()
+  wait(2s)
+  expect tab.is_visible("Deep breaths") and tab.texts(css(".clock")) == ["0:00"]
+
+  // It coasts to a stop.
+  tab.tap("Keep shopping")
+  wait(3s)
+  place = cart_place(tab)
+  wait(1s)
+  expect place.x > 200.0 and (cart_place(tab) - place).length() < 1.0
+}
+
+test "Mute works while a finger holds a spin button, and the cart goes on spinning" {
+  set_time_limit(120s)
+  tab = start_on_phone()
+  tab.finger_down("Spin left", 30.0, 30.0)
+  for should_be_muted in [true, false] {
+    wait(500ms)
+    tap_with_a_spare_finger(tab, "Mute")
+    degrees = cart_degrees(tab)
+    wait(500ms)
+    expect is_muted(tab) == should_be_muted and cart_degrees(tab) < degrees - 100.0
+  }
+
+  tab.finger_up()
+  tab.tap("Mute")
+  expect is_muted(tab)
+  tab.click("Mute")
+  expect not is_muted(tab)
 }
