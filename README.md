@@ -36,6 +36,8 @@ been tried only in Chromium.
 
 - A screen that's too small for the whole store has a map, which never covers the store and never
   moves. It's beside the list on an upright screen, and in a strip to the right on a sideways one.
+- Pause and Mute take a tap whatever other fingers are down. It counts as the finger lifts, unless
+  it has slid off the button. A dialog's buttons are the browser's own, and need a lone finger.
 
 ## Shopping a week
 

@@ -98,6 +98,11 @@
 .corner button { flex: none; border: 0; background: #4a3857; color: var(--paper); }
 .clock { font-size: 26px; font-weight: 800; font-variant-numeric: tabular-nums; }
 
+/* With another finger down, the browser would take a tap for the start of a pinch. And a finger's
+   events go to whatever it landed on, which mustn't be an icon that may be replaced. */
+.tap-button { touch-action: none; }
+.tap-button * { pointer-events: none; }
+
 .today {
   display: flex;
   grid-column: 1 / -1;

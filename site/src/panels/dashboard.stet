@@ -8,6 +8,7 @@ import ../scene/goods_art { ItemIcon }
 import ../scene/minimap { Minimap }
 import ../sound
 import ./face { Face }
+import ./tap_button { TapButton }
 
 pub view Dashboard() {
   <header class="dashboard">
@@ -19,17 +20,17 @@ pub view Dashboard() {
     <ShoppingList/>
     <div class="corner">
       <span class="clock" role="timer">{clock(game.trip.ticks)}</span>
-      <button
+      <TapButton
         class="icon"
         aria-label="Mute"
         aria-pressed={sound.is_muted}
-        on.click={sound.toggle_muting()}
+        on.press={sound.toggle_muting()}
       >
         <Icon name={if sound.is_muted { icons.volume_x } else { icons.volume_2 }}/>
-      </button>
-      <button class="icon" aria-label="Pause" on.click={game.pause()}>
+      </TapButton>
+      <TapButton class="icon" aria-label="Pause" on.press={game.pause()}>
         <Icon name={icons.pause}/>
-      </button>
+      </TapButton>
     </div>
     <Minimap/>
     if game.today is some(day) {
