@@ -1,11 +1,12 @@
 import test_tabs { BrowserTab, becomes_true, css, wait }
 import ../player {
-  cart_degrees, cart_place, continue_from, open_on_phone, drive_to, facing_south, facing_west, hold,
-  screen_sizes, start_on_phone, start_trip, steer_until,
+  cart_degrees, cart_place, continue_from, open_on_phone, drive_to, facing_north, facing_south,
+  facing_west, hold, screen_sizes, start_on_phone, start_trip, steer_until,
 }
+import ../rules/goods { Treat }
 import ../rules/statement { day }
 import ../rules/vector { Vector }
-import ../rules/week { spendthrift_week, week_after }
+import ../rules/week { spendthrift_week, week_after, week_on }
 
 with test_tabs
 
@@ -198,4 +199,36 @@ test "the mouse and the keyboard press each of the dashboard's buttons once" {
   }
 
   expect not is_muted(tab) and tab.is_visible("Deep breaths")
+}
+
+// These are the names that a screen reader gets, in order.
+fn cravings(tab: BrowserTab) -> List<Text> { tab.texts(css(".cravings .craving .sr-only")) }
+
+fn pictured(tab: BrowserTab) -> List<Text> {
+  cravings(tab).filter(name => tab.is_visible(css(".cravings [data-item='{name}']")))
+}
+
+test "of five cravings, a small phone pictures the strongest and counts the rest" {
+  set_time_limit(240s)
+  tab = open_on_phone()
+  tab.set_frame_rate(20)
+
+  // On this Tuesday, the ice cream, the toffee and the cupcake are in a row north of the door.
+  continue_from(tab, week_on(:tuesday, 27773, cravings: [:dinosaur, :duck]))
+  for (x, degrees, name) in [
+    (120.0, 40.0, "Ice cream"),
+    (230.0, facing_north, "Toffee"),
+    (434.0, 110.0, "Cupcake"),
+  ] {
+    steer_until(tab, Vector { x, y: 700.0 }, degrees, () => cravings(tab)[0] == name)
+  }
+
+  names: List<Text> = ["Cupcake", "Toffee", "Ice cream", "Dinosaur", "Rubber duck"]
+  for (width, height, shown, count) in [
+    (320, 568, 2, "+3"), (375, 667, 3, "+2"), (1280, 720, 5, ""),
+  ] {
+    tab.resize(width, height)
+    expect cravings(tab) == names and pictured(tab) == names[..shown]
+    expect tab.texts(css(".cravings .more")).join("") == count and fits(tab, width, height)
+  }
 }
