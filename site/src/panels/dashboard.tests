@@ -1,7 +1,7 @@
 import test_tabs { BrowserTab, becomes_true, css, wait }
 import ../player {
   cart_degrees, cart_place, continue_from, open_on_phone, drive_to, facing_north, facing_south,
-  facing_west, hold, screen_sizes, start_on_phone, start_trip, steer_until,
+  facing_west, hold, is_inside, screen_sizes, start_on_phone, start_trip, steer_until,
 }
 import ../rules/goods { Treat }
 import ../rules/statement { day }
@@ -231,4 +231,62 @@ test "of five cravings, a small phone pictures the strongest and counts the rest
     expect cravings(tab) == names and pictured(tab) == names[..shown]
     expect tab.texts(css(".cravings .more")).join("") == count and fits(tab, width, height)
   }
+}
+
+fn expect_whole_cravings(tab: BrowserTab, count: Int) {
+  row = tab.bounding_box(css(".cravings"))
+  pictures = tab.bounding_boxes(css(".cravings .item-icon"))
+  rest = count - pictures.size
+  expect pictures.size >= min(count, 2) and pictures.all(it => it.width >= 28.0)
+  expect tab.texts(css(".cravings .more")) == if rest == 0 { [] } else { ["+{rest}"] }
+
+  things = if rest == 0 { pictures } else { pictures + [tab.bounding_box(css(".cravings .more"))] }
+  expect things.all(it => is_inside(it, row))
+  for i in 1..things.size { expect things[i - 1].x + things[i - 1].width <= things[i].x }
+
+  // There was no room for another picture, whether beside the count or in its place.
+  last = things[things.size - 1]
+  expect rest == 0 or (rest >= 2 and row.x + row.width - (last.x + last.width) < 30.0)
+}
+
+// He craves everything in the store by the end of this. Each leg has the keys to hold, for how many
+// tenths of a second, and for how many more he's left to stare.
+const grand_tour: List<(Text, Int, Int)> = [
+  ("up right", 2, 0), ("up", 2, 0), ("right", 6, 10), ("right", 16, 9), ("right", 19, 9),
+  ("right", 8, 0), ("q", 8, 0), ("up", 20, 10), ("left", 8, 0), ("e", 4, 10), ("e", 4, 12),
+  ("left", 9, 10), ("down", 3, 8), ("up", 3, 8), ("left", 8, 10), ("left", 9, 12), ("e", 4, 12),
+]
+
+test "however many cravings he has, as many as fit are whole, and the store stays put" {
+  set_time_limit(480s)
+  tab = start_on_phone()
+  stages = [(320, 568), (430, 932), (568, 320), (1280, 720)].map(((width, height)) => {
+    tab.resize(width, height)
+    (width, height, tab.bounding_box(css(".stage")))
+  })
+
+  var count = 0
+  for (keys, held, staring) in grand_tour {
+    for key in keys.split(' ') { tab.key_down(key) }
+    wait(100ms * held)
+    for key in keys.split(' ') { tab.key_up(key) }
+    wait(100ms * staring)
+    if cravings(tab).size == count { continue }
+
+    count = cravings(tab).size
+    for (width, height, stage) in stages {
+      expect fits(tab, width, height) and tab.bounding_box(css(".stage")) == stage
+      expect_whole_cravings(tab, count)
+    }
+  }
+
+  // On the wide screens, each has room for one more picture than the last.
+  for (width, height) in screen_sizes() + List.filled_by(12, i => (1100 + 60 * i, 720)) {
+    expect fits(tab, width, height)
+    expect_whole_cravings(tab, 14)
+    expect cravings(tab).sorted() == Treat.all.map(it => "{it.label}").sorted()
+  }
+
+  tab.resize(1920, 1080)
+  expect pictured(tab).size == 14
 }
