@@ -36,6 +36,8 @@ been tried only in Chromium.
 
 - A screen that's too small for the whole store has a map, which never covers the store and never
   moves. It's beside the list on an upright screen, and in a strip to the right on a sideways one.
+- His cravings are pictured strongest first, as many as fit and at least two, and any others are
+  counted, as in "+3". In a short row, "Wants" gives way to them. A screen reader gets every name.
 - Pause and Mute take a tap whatever other fingers are down. It counts as the finger lifts, unless
   it has slid off the button. A dialog's buttons are the browser's own, and need a lone finger.
 

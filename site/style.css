@@ -2,6 +2,7 @@
 @import "./styles/store.css";
 @import "./styles/scene.css";
 @import "./styles/dashboard.css";
+@import "./styles/cravings.css";
 @import "./styles/posters.css";
 @import "./styles/ending.css";
 @import "./styles/stage.css";

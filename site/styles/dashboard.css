@@ -9,9 +9,10 @@
   padding: 6px 16px;
 }
 
+/* The second column has room for "Fuss 100%", and for "Wants" with two pictures. */
 .toddler {
   display: grid;
-  grid-template-columns: min-content minmax(7.25em, 240px);
+  grid-template-columns: min-content minmax(max(7.25em, 3.2em + 60px), 1fr);
   align-items: center;
   gap: 2px 10px;
 }
@@ -22,6 +23,7 @@
 .fuss {
   position: relative;
   align-self: end;
+  max-width: 240px;
   height: 26px;
   overflow: hidden;
   border-radius: 13px;
@@ -44,28 +46,6 @@
   position: absolute;
   inset: 0 0 0 70%;
   background: repeating-linear-gradient(120deg, #fff3 0 4px, #0000 4px 9px);
-}
-
-.cravings {
-  display: flex;
-  align-self: start;
-  align-items: center;
-  gap: 4px;
-  height: 28px;
-  color: #d9c8e4;
-  white-space: nowrap;
-}
-
-.craving { flex: 0 1 28px; min-width: 0; }
-
-.craving .item-icon {
-  display: block;
-  width: 28px;
-  max-width: none;
-  height: 28px;
-  padding: 2px;
-  border-radius: 50%;
-  background: #ffe3ef;
 }
 
 .shopping-list {

@@ -57,16 +57,26 @@ view FussMeter() {
   </div>
 }
 
+const fewest_pictures = 2
+
+// There's a count for each place where the row could be cut short, and the style sheet shows the
+// one that suits its width. A count is as wide as a picture, so it never stands for just one.
 view Cravings() {
   live treats = game.trip.toddler.cravings().map(it => it.treat)
 
-  <div class="cravings" role="status">
-    if @treats.is_empty() { "No cravings" } else { "Wants" }
-    for treat in @treats {
-      <span class="craving">
-        <ItemIcon item={:treat(treat)}/><span class="sr-only">{treat.label}</span>
-      </span>
-    }
+  <div class="cravings" class.crowded={@treats.size > fewest_pictures} role="status">
+    if @treats.is_empty() { "No cravings" } else { <span class="wants">"Wants"</span> }
+    <div class="pictures">
+      for i, treat in @treats key treat {
+        rest = @treats.size - i
+        if i >= fewest_pictures and rest > 1 {
+          <span class="more" data-after={i} aria-hidden="true">"+{rest}"</span>
+        }
+        <span class="craving">
+          <ItemIcon item={:treat(treat)}/><span class="sr-only">{treat.label}</span>
+        </span>
+      }
+    </div>
   </div>
 }
 

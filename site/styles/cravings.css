@@ -1,0 +1,49 @@
+/* The row of his cravings. What's in it never changes its size, so the store doesn't jump. */
+
+.cravings {
+  display: flex;
+  align-self: start;
+  align-items: center;
+  height: 28px;
+  container-type: inline-size;
+  color: #d9c8e4;
+  white-space: nowrap;
+}
+
+/* In a short row, the word gives way to a third picture. A screen reader still gets it. */
+@container (width < calc(3.2em + 150px)) {
+  .crowded .wants { position: absolute; width: 1px; overflow: hidden; clip-path: inset(50%); }
+}
+
+/* Each picture takes 30 pixels, and so does a count. */
+.pictures { display: flex; flex: 1; align-items: center; container-type: inline-size; }
+.pictures :is(.item-icon, .more) { flex: none; width: 28px; margin-left: 2px; }
+
+.craving .item-icon {
+  display: var(--after, block);
+  max-width: none;
+  height: 28px;
+  padding: 2px;
+  border-radius: 50%;
+  background: #ffe3ef;
+}
+
+.more {
+  display: var(--after, var(--count, none));
+  color: var(--paper);
+  font-size: 13px;
+  text-align: center;
+}
+
+/* A count shows if there's no room for two more things, and it hides whatever comes after it. */
+@container (width < 120px) { [data-after="2"] { --count: block; ~ * { --after: none; } } }
+@container (width < 150px) { [data-after="3"] { --count: block; ~ * { --after: none; } } }
+@container (width < 180px) { [data-after="4"] { --count: block; ~ * { --after: none; } } }
+@container (width < 210px) { [data-after="5"] { --count: block; ~ * { --after: none; } } }
+@container (width < 240px) { [data-after="6"] { --count: block; ~ * { --after: none; } } }
+@container (width < 270px) { [data-after="7"] { --count: block; ~ * { --after: none; } } }
+@container (width < 300px) { [data-after="8"] { --count: block; ~ * { --after: none; } } }
+@container (width < 330px) { [data-after="9"] { --count: block; ~ * { --after: none; } } }
+@container (width < 360px) { [data-after="10"] { --count: block; ~ * { --after: none; } } }
+@container (width < 390px) { [data-after="11"] { --count: block; ~ * { --after: none; } } }
+@container (width < 420px) { [data-after="12"] { --count: block; ~ * { --after: none; } } }
