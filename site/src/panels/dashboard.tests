@@ -1,12 +1,12 @@
 import test_tabs { BrowserTab, becomes_true, css, wait }
 import ../player {
-  cart_degrees, cart_place, continue_from, open_on_phone, drive_to, facing_north, facing_south,
-  facing_west, hold, is_inside, screen_sizes, start_on_phone, start_trip, steer_until,
+  cart_degrees, cart_place, continue_from, open_muted, open_on_phone, drive_to, facing_north,
+  facing_south, facing_west, hold, is_inside, screen_sizes, start_on_phone, start_trip, steer_until,
 }
 import ../rules/goods { Treat }
 import ../rules/statement { day }
 import ../rules/vector { Vector }
-import ../rules/week { spendthrift_week, week_after, week_on }
+import ../rules/week { spendthrift_week, waking_with, week_after, week_on }
 
 with test_tabs
 
@@ -289,4 +289,26 @@ test "however many cravings he has, as many as fit are whole, and the store stay
 
   tab.resize(1920, 1080)
   expect pictured(tab).size == 14
+}
+
+// test/larger_text.sh runs the tests whose titles begin like this one's with larger text too.
+test "at any text size, a phone's dashboard is whole on a Friday with two waking cravings" {
+  set_time_limit(120s)
+  tab = open_on_phone()
+  grabs: List<List<Treat>> = [[:donut, :lollipop], [:donut], [:dinosaur], []]
+  week = week_after(grabs.map(treats => day(5, 40, treats: treats)))
+  continue_from(tab, waking_with(week, [:cupcake, :toffee]))
+  expect tab.texts(css(".today b")) == ["Friday", "$7.77 overspent"]
+  for (width, height) in [(375, 667), (320, 568)] {
+    expect fits(tab, width, height) and pictured(tab) == ["Cupcake", "Toffee"]
+    expect_whole_cravings(tab, 2)
+  }
+}
+
+// That script expects this one to fail, since where there's room, the text grows.
+test "at the usual text size, the dashboard's text is no larger than usual" {
+  set_time_limit(120s)
+  tab = open_muted()
+  continue_from(tab, week_on(:tuesday, 0, cravings: [:duck]))
+  expect tab.bounding_box(css(".wants")).width < 45.0
 }

@@ -34,6 +34,11 @@ pub fn seed_that_puts(treat: Treat, day: Weekday, x: Int, y: Int) -> Int {
 
 pub fn week_after(days: [Day], seed: Int = 0) -> Week { Week { seed, days, memories: [] } }
 
+pub fn waking_with(week: Week, cravings: [Treat]) -> Week {
+  day = week.today() else panic("the week is over")
+  Week { ..week, memories: week_on(day, week.seed, cravings: cravings).memories }
+}
+
 // On each of the days so far, he grabbed everything in the store.
 pub fn spendthrift_week(days: Size) -> Week {
   basket = Grocery.all[..9].map(it => Item.grocery(it)) + Treat.all.map(it => Item.treat(it))
