@@ -38,6 +38,8 @@ been tried only in Chromium.
   moves. It's beside the list on an upright screen, and in a strip to the right on a sideways one.
 - His cravings are pictured strongest first, as many as fit and at least two, and any others are
   counted, as in "+3". In a short row, "Wants" gives way to them. A screen reader gets every name.
+- With a larger default text size, from 16 to 24, the meter's and the cravings' words grow as far as
+  the screen has room. The two buttons stop at 44 pixels, and the rest of the dashboard keeps its size.
 - Pause and Mute take a tap whatever other fingers are down. It counts as the finger lifts, unless
   it has slid off the button. A dialog's buttons are the browser's own, and need a lone finger.
 

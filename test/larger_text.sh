@@ -3,25 +3,25 @@
 # again, in a Chromium that has that setting at each of the sizes given, or else at 20 and 24.
 set -eu
 tests=site/src/panels/dashboard.tests
-real=${CHROME:-${CHROME_PATH:-$(command -v chromium)}}
+chromium=${CHROME:-${CHROME_PATH:-$(command -v chromium)}}
 folder=$(mktemp -d)
 trap 'rm -r "$folder"' EXIT
-export CHROME="$folder/chromium"
 
-for size in ${*:-20 24}; do
+try_size() {
+  export CHROME="$folder/chromium-$1"
   cat > "$CHROME" <<END
 #!/bin/sh
 for argument; do
-  case \$argument in --user-data-dir=*) profile=\${argument#*=}/Default ;; esac
+  case \$argument in --user-data-dir=*)
+    profile=\${argument#*=}/Default
+    mkdir -p "\$profile"
+    echo '{"webkit": {"webprefs": {"default_font_size": $1}}}' > "\$profile/Preferences"
+  esac
 done
-if [ -n "\$profile" ]; then
-  mkdir -p "\$profile"
-  echo '{"webkit": {"webprefs": {"default_font_size": $size}}}' > "\$profile/Preferences"
-fi
-exec "$real" "\$@"
+exec "$chromium" "\$@"
 END
   chmod +x "$CHROME"
-  echo "With a default text size of $size:"
+  echo "With a default text size of $1:"
   stet test $tests --only "at any text size"
 
   # If this one still passes, the setting didn't reach the page, and the others showed nothing.
@@ -29,4 +29,13 @@ END
     echo "The dashboard's text didn't grow."
     exit 1
   fi
+}
+
+jobs= status=0
+for size in ${*:-20 24}; do
+  try_size "$size" > "$folder/$size.log" 2>&1 &
+  jobs="$jobs $!"
 done
+for job in $jobs; do wait "$job" || status=1; done
+cat "$folder"/*.log
+exit $status

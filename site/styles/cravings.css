@@ -7,8 +7,11 @@
   height: 28px;
   container-type: inline-size;
   color: #d9c8e4;
+  line-height: 28px;
   white-space: nowrap;
 }
+
+.wants { margin-right: 0.1em; }
 
 /* In a short row, the word gives way to a third picture. A screen reader still gets it. */
 @container (width < calc(3.2em + 150px)) {

@@ -9,12 +9,14 @@
   padding: 6px 16px;
 }
 
-/* The second column has room for "Fuss 100%", and for "Wants" with two pictures. */
+/* The second column has room for "Fuss 100%", and for "Wants" with two pictures. Its text follows
+   the browser's default size, as far as each screen has room for it. */
 .toddler {
   display: grid;
   grid-template-columns: min-content minmax(max(7.25em, 3.2em + 60px), 1fr);
   align-items: center;
   gap: 2px 10px;
+  font-size: min(1em, var(--largest-text, 24px));
 }
 
 .face { width: 72px; max-width: none; stroke-width: 2.5; }
@@ -24,9 +26,9 @@
   position: relative;
   align-self: end;
   max-width: 240px;
-  height: 26px;
+  height: max(26px, 1.2em);
   overflow: hidden;
-  border-radius: 13px;
+  border-radius: 1em;
   background: #4a3857;
 }
 
@@ -36,7 +38,7 @@
   position: absolute;
   inset: 0 12px;
   font-weight: 800;
-  line-height: 26px;
+  line-height: max(26px, 1.2em);
   white-space: nowrap;
 }
 
@@ -72,10 +74,23 @@
   background: #b9efd0;
   color: #0b5c3a;
   font-size: 16px;
+  line-height: 1.1;
+  text-align: center;
 }
 
 .corner { display: flex; justify-content: end; align-items: center; gap: 8px; }
-.corner button { flex: none; border: 0; background: #4a3857; color: var(--paper); }
+
+/* Larger text would make these grow too, but they're already as big as a thumb. */
+.corner button {
+  flex: none;
+  max-width: 44px;
+  min-height: 0;
+  aspect-ratio: 1;
+  border: 0;
+  background: #4a3857;
+  color: var(--paper);
+}
+
 .clock { font-size: 26px; font-weight: 800; font-variant-numeric: tabular-nums; }
 
 /* With another finger down, the browser would take a tap for the start of a pinch. And a finger's
@@ -83,7 +98,9 @@
 .tap-button { touch-action: none; }
 .tap-button * { pointer-events: none; }
 
+/* If its width counted, it would widen the outer columns and squeeze the list. */
 .today {
+  contain: inline-size;
   display: flex;
   grid-column: 1 / -1;
   justify-content: center;
@@ -103,6 +120,7 @@
 
 @media (max-width: 1040px) and (orientation: portrait) {
   .dashboard { grid-template-columns: minmax(0, 1fr) auto; gap: 6px 10px; padding-inline: 10px; }
+  .toddler { --largest-text: 4.8vw; }
   .shopping-list { grid-area: 2 / 1 / 3 / 3; justify-content: space-evenly; }
 }
 
@@ -120,6 +138,17 @@
   .today { font-size: 12px; }
 }
 
+@media (max-width: 1040px) and (orientation: landscape) {
+  .toddler { --largest-text: max(16px, 2.5vw); }
+}
+
+/* In one row, the list's pictures would be too small to make out. */
+@media (max-width: 660px) and (orientation: landscape) {
+  .dashboard { column-gap: 10px; padding-inline: 10px; }
+  .shopping-list { grid-template-columns: repeat(5, minmax(0, 34px)); }
+  .shopping-list .item-icon { height: 25px; }
+}
+
 /* A sale always takes a second line here, so the store doesn't jump when the money's text grows. */
 @media (max-width: 440px) {
   .today:has(.sale) { display: grid; grid-template-columns: 1fr 1fr; gap: 2px 1.1em; }
@@ -127,7 +156,11 @@
 }
 
 @media (max-width: 374px) {
-  .toddler { column-gap: 6px; font-size: 13px; }
+  .toddler { font-size: clamp(13px, 0.8125rem, 4.1vw); }
+}
+
+@media (max-width: 374px), (max-width: 540px) and (orientation: landscape) {
+  .toddler { column-gap: 6px; }
   .toddler .face { width: 40px; }
   .corner { gap: 4px; }
 }

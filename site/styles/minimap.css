@@ -21,7 +21,7 @@
     .shopping-list { grid-area: 2 / 1; }
   }
 
-  @media (orientation: portrait) and (max-width: 740px) {
+  @media (orientation: portrait) and (max-width: 760px) {
     .shopping-list { grid-template-columns: repeat(5, minmax(0, 60px)); }
   }
 

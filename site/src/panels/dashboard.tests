@@ -305,23 +305,36 @@ test "at any text size, a phone's dashboard is whole on a Friday with two waking
   }
 }
 
+fn smallest_side(tab: BrowserTab, selector: Str) -> F64 {
+  var smallest = 1000.0
+  for box in tab.bounding_boxes(css(selector)) {
+    smallest = min(smallest, min(box.width, box.height))
+  }
+
+  smallest
+}
+
 test "at any text size, on any screen, everything on the fullest dashboard is whole and readable" {
   set_time_limit(120s)
-  tab = if each(true, false) { open_on_phone() } else { open_muted() }
+  is_touch = each(true, false)
+  tab = if is_touch { open_on_phone() } else { open_muted() }
+  smallest_button = if is_touch { 44.0 } else { 32.0 }
   continue_from(tab, waking_with(spendthrift_week(4), [:cupcake, :toffee]))
   hold(tab, "left", 500ms)
   hold(tab, "e", 10s)
   expect tab.texts(css(".fuss, .money")) == ["Fuss 100%", "$195.20 overspent"]
 
   // The extra sizes are on both sides of the dashboard's own breaks.
-  sizes = screen_sizes()
-    + [(374, 667), (441, 800), (620, 900), (741, 900), (660, 360), (661, 360), (1280, 720)]
+  sizes = screen_sizes() + [
+    (374, 667), (441, 800), (620, 900), (761, 900), (480, 320), (660, 360), (661, 360), (1280, 720),
+  ]
   for (width, height) in sizes {
     expect fits(tab, width, height)
     expect_whole_cravings(tab, 2)
     boxes = tab.bounding_boxes(css(".minimap, .dashboard :is(ul, button, .today > *), .spinners"))
     expect boxes.all(box => boxes.count(other => other.overlaps(box)) == 1)
-    expect tab.bounding_boxes(css(".shopping-list svg")).all(it => min(it.width, it.height) >= 24.0)
+    expect smallest_side(tab, ".shopping-list svg") >= 24.0
+    expect smallest_side(tab, ".dashboard button") >= smallest_button
     expect not tab.overflows_horizontally(css("html, .shopping-list li"))
   }
 }

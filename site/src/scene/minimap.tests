@@ -101,7 +101,7 @@ test "every small screen has a whole map, which covers no part of the store and 
   }
 
   sizes = screen_sizes()
-    + [(740, 900), (741, 900), (900, 1200), (901, 1200), (600, 600), (900, 700)]
+    + [(760, 900), (761, 900), (900, 1200), (901, 1200), (600, 600), (900, 700)]
     + [(1280, 560), (1280, 561), (1280, 644), (1280, 645)]
   var places = List<((Int, Int), BoundingBox)>()
   for (width, height) in sizes {
