@@ -1,7 +1,7 @@
 import test_tabs { BrowserTab, becomes_true, css, wait }
 import ../player {
-  do_the_shopping, drive_to, facing_south, facing_west, hold, printed, screen_sizes, spin_until,
-  start_on_phone, start_trip, steer_until,
+  do_the_shopping, drive_to, facing_south, facing_west, hold, open_muted, printed, screen_sizes,
+  spin_until, start_on_phone, start_trip, steer_until,
 }
 import ../rules/vector { Vector }
 
@@ -135,4 +135,34 @@ test "on any screen, the total shows without scrolling" {
   spin_until(tab, () => tab.is_visible("Meltdown!"))
   expect shows_the_total(tab, width, height)
   expect screen_sizes().filter(size => not shows_the_total(tab, size.0, size.1)) == []
+}
+
+fn end_the_trip(tab: BrowserTab) { spin_until(tab, () => tab.is_visible("Meltdown!")) }
+
+test "on Monday's receipt, Enter starts Tuesday" {
+  set_time_limit(120s)
+  tab = open_muted()
+  tab.click("Shop a week")
+  end_the_trip(tab)
+  tab.press("enter")
+  expect tab.count(css("dialog")) == 0
+  expect tab.texts(css(".clock, .today > b")) == ["0:00", "Tuesday"]
+}
+
+test "on a single trip's receipt, Enter starts the same list, unless it's on another button" {
+  set_time_limit(120s)
+  tab = start_trip(mood: "Skipped his nap", frames_per_second: 10)
+  list = tab.texts(css(".shopping-list li"))
+  end_the_trip(tab)
+  tab.press("enter")
+  expect tab.count(css("dialog")) == 0 and tab.texts(css(".clock")) == ["0:00"]
+  expect tab.texts(css(".shopping-list li")) == list
+
+  end_the_trip(tab)
+  tab.press("tab")
+  tab.press("tab")
+  expect tab.is_focused("New trip")
+  tab.press("enter")
+  wait(2s)
+  expect tab.is_visible("Start shopping") and tab.texts(css(".clock")) == ["0:00"]
 }
