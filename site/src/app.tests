@@ -1,5 +1,6 @@
 import test_tabs { BrowserTab, becomes_true, css, open_tab, wait }
-import ./player { cart_place, hold, start_trip }
+import ./player { cart_place, continue_from, hold, open_muted, start_trip }
+import ./rules/week { spendthrift_week }
 
 with test_tabs
 
@@ -42,9 +43,16 @@ test "asking the browser to print doesn't end a pause" {
   expect tab.is_visible("Deep breaths")
 }
 
-type Screen = welcome | store | pause | scream | receipt
+type Screen = welcome | store | pause | scream | receipt | statement
 
 fn open_at(screen: Screen) -> BrowserTab {
+  if screen == :statement {
+    tab = open_muted()
+    continue_from(tab, spendthrift_week(5))
+    wait(1100ms)
+    return tab
+  }
+
   tab = start_trip(mood: "Skipped his nap", frames_per_second: 10)
   if screen is :pause | :welcome { tab.click("Pause") }
   if screen == :welcome { tab.click("Abandon the cart") }
@@ -71,6 +79,33 @@ test "however long a key is held, it never closes or opens a second screen" {
   for _ in 0..3 {
     tab.key_repeat(key)
     expect dialog_titles(tab) == titles
+  }
+}
+
+test "wherever the focus is in a dialog, short of a button, Enter presses the main one" {
+  set_time_limit(120s)
+  screen = each(Screen.welcome, Screen.pause, Screen.receipt, Screen.statement)
+  tab = open_at(screen)
+  match each("as it opens", "on its title", "on the next thing that isn't a button") {
+    "as it opens" => {}
+    "on its title" => tab.click(css("dialog :is(h1, h2)"))
+    else => {
+      for _ in 0..4 {
+        tab.press("tab")
+        if tab.count(css("dialog :focus:not(button)")) == 1 { break }
+      }
+
+      // Some dialogs have nothing else to tab to.
+      if tab.count(css("dialog :focus:not(button)")) == 0 { tab.focus(css("dialog .primary")) }
+    }
+  }
+
+  tab.press("enter")
+  wait(1500ms)
+  if screen == :statement {
+    expect dialog_titles(tab) == ["Past the Candy Aisle"]
+  } else {
+    expect dialog_titles(tab) == [] and tab.texts(css(".clock")) == ["0:01"]
   }
 }
 
