@@ -183,8 +183,11 @@ itself.
 - Glimpses add up, and his interest fades six times more slowly than it builds.
 - He grabs each treat once at most, and doesn't want it again.
 - A second near tantrum counts only after his fuss has dropped below 50%.
-- Escape closes whichever dialog is open, and Enter presses its button, once for each press, however
-  long it's held.
+- Escape closes whichever dialog is open. Enter presses the button that has the focus, or else the
+  dialog's main one. Each acts once for each press, however long it's held.
+- Enter does nothing in the statement's first second, even on "Done", since a closed statement is
+  gone for good. A click, Space and Escape don't wait.
+- The steering keys go by their place on the keyboard, whatever their letters.
 - Leaving the tab or the window pauses the trip, and a reload abandons it. In a week, that or
   "Abandon the cart" leaves the day to be played again.
 - Eight to ten treats move each night, and never onto the three Monday spots that crowd a sign.

@@ -32,7 +32,22 @@ pub view Accounts(statement: Statement) {
   ]
   live table = data_table.table(@rows, it => it.day, @columns)
 
-  <Modal class="poster statement" aria-label="Statement" on.close={game.new_trip()}>
+  // A statement that's closed is gone for good, so an Enter that was meant for the receipt mustn't
+  // close it.
+  var is_new = true
+
+  task wait_a_second {
+    await sleep(1s)
+    @is_new = false
+  }
+
+  <Modal
+    class="poster statement"
+    aria-label="Statement"
+    on.close={game.new_trip()}
+    on.enter={if not @is_new { game.new_trip() }}
+    on.keydown={if @is_new and event.key == "Enter" { event.prevent_default() }}
+  >
     <h2 tabindex="-1" autofocus>"Your week's statement"</h2>
     <data_table.Table table={@table} label="The five days" cards={false}/>
     <p class="total">"Treat money: {balance(statement.money_left)}"</p>

@@ -16,10 +16,19 @@ table verdict(stars: Int) -> Str {
   else  => "He never knew"
 }
 
+fn carry_on() {
+  if game.today is none { game.start() } else { game.continue_week() }
+}
+
 pub view Ending() {
   live earned = stars_for(game.trip)
 
-  <Modal class="ending" aria-label="The end of the trip" on.close={game.new_trip()}>
+  <Modal
+    class="ending"
+    aria-label="The end of the trip"
+    on.close={game.new_trip()}
+    on.enter={carry_on()}
+  >
     <div class="poster" tabindex="-1" autofocus>
       <Face expression={game.face} fuss={game.fuss}/>
       <h2>{verdict(@earned.size)}</h2>
@@ -47,17 +56,15 @@ pub view Ending() {
         }
       </div>
       <div class="choices">
-        if game.today is none {
-          <button class="primary" on.click={game.start()}>"Same list again"</button>
-        } else {
-          <button class="primary" on.click={game.continue_week()}>
-            if game.unfinished_week is some(week) and week.today() is none {
-              "See the statement"
-            } else {
-              "Next day"
-            }
-          </button>
-        }
+        <button class="primary" on.click={carry_on()}>
+          if game.today is none {
+            "Same list again"
+          } else if game.unfinished_week is some(week) and week.today() is none {
+            "See the statement"
+          } else {
+            "Next day"
+          }
+        </button>
         <button on.click={game.new_trip()}>"New trip"</button>
       </div>
     </div>

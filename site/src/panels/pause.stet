@@ -8,6 +8,7 @@ pub view Pause() {
     class="poster"
     aria-label="Paused"
     on.close={game.resume()}
+    on.enter={game.resume()}
     on.keydown={if controls.is_pause_key(event) { game.resume() }}
   >
     <h2>"Deep breaths"</h2>
