@@ -13,7 +13,9 @@ pub view TapButton(on.press, children: view(), ...button) {
     })
   }
 
-  <button class="tap-button" on.mount={hear_taps(element)} on.click={on.press()} ...>children()</button>
+  <button class="tap-button" on.mount={hear_taps(element)} on.click={on.press()} ...>
+    children()
+  </button>
 }
 
 fn is_over(finger: Touch, element: HTMLElement) -> Bool {

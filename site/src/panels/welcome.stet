@@ -13,7 +13,12 @@ import ./face { Face }
 import ./modal { Modal }
 
 pub view Welcome() {
-  <Modal class="poster welcome" aria-label="Past the Candy Aisle" on.close={game.start()} on.enter={game.start()}>
+  <Modal
+    class="poster welcome"
+    aria-label="Past the Candy Aisle"
+    on.close={game.start()}
+    on.enter={game.start()}
+  >
     <div class="title">
       <Face expression={mood_face(game.mood)} fuss={35 * Int(game.mood)}/>
       <h1><small>"Past the "</small>"Candy Aisle"</h1>
