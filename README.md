@@ -10,6 +10,7 @@ been tried only in Chromium.
     stet run --watch    # serves the page, and prints its address
     stet test           # runs the tests
     stet prove          # proves the claims
+    test/larger_text.sh # runs the dashboard's tests with larger text, as `stet test --scripts` does
 
 ## How to play
 
@@ -34,12 +35,12 @@ been tried only in Chromium.
 
 ## The screen
 
-- A screen that's too small for the whole store has a map, which never covers the store and never
-  moves. It's beside the list on an upright screen, and in a strip to the right on a sideways one.
+- A small screen has a map, which never covers the store and never moves. It's beside the list on an
+  upright screen, and in a strip to the right of the store on a sideways one.
 - His cravings are pictured strongest first, as many as fit and at least two, and any others are
   counted, as in "+3". In a short row, "Wants" gives way to them. A screen reader gets every name.
 - With a larger default text size, from 16 to 24, the meter's and the cravings' words grow as far as
-  the screen has room. The two buttons stop at 44 pixels, and the rest of the dashboard keeps its size.
+  the screen has room. The two buttons stop at 44 pixels, and everything else keeps its size.
 - Pause and Mute take a tap whatever other fingers are down. It counts as the finger lifts, unless
   it has slid off the button. A dialog's buttons are the browser's own, and need a lone finger.
 
@@ -164,9 +165,10 @@ units wide. Every proof below has the same limits:
 
 The cart's motion, the clock, his face, the controls and the layout are only tested. An autopilot
 finishes generated lists in every mood, a random driver plays trips to their end, and page tests play
-whole trips by the keys. The view and the dashboard are measured on 18 sizes of touch screen, though
-the dashboard only while he has no cravings. Tests check each sound's tones and when it's due, but
-nobody has listened to them.
+whole trips by the keys. The view, the map and the dashboard are measured on 18 sizes of touch screen
+or more. The dashboard is also measured with up to fourteen cravings, and with two at default text
+sizes of 16, 20 and 24. No test measures the list's "That's everything" notice. Phones and fingers
+are only emulated. Tests check each sound's tones and when it's due, but nobody has listened to them.
 
 Saves are checked for damage as they're read. The three single-trip records are all ignored if any is
 damaged. The week and the best week are each saved apart from those, and a damaged one costs only

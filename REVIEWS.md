@@ -1,5 +1,8 @@
 # Reviews
 
+Of the bugs below, only the pirouette that never happened is still open. The owner has settled all
+the questions as the game plays today.
+
 ## 2027-01-08, at c7d1d9f
 
 I found two small bugs, both on the page. I found none in what he sees, what he reaches for or the
