@@ -14,7 +14,7 @@
 .wants { margin-right: 0.1em; }
 
 /* In a short row, the word gives way to a third picture. A screen reader still gets it. */
-@container (width < calc(3.2em + 150px)) {
+@container (width < 200px) {
   .crowded .wants { position: absolute; width: 1px; overflow: hidden; clip-path: inset(50%); }
 }
 
