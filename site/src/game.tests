@@ -206,6 +206,7 @@ test "a held key that closes the statement doesn't start a trip" {
   key = each("enter", "escape")
   tab = open_muted()
   continue_from(tab, spendthrift_week(5))
+  if key == "enter" { wait(1100ms) }
   tab.focus("Done")
   tab.key_down(key)
   tab.key_repeat(key)
