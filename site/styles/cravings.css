@@ -21,9 +21,9 @@
 /* Each picture takes 30 pixels, and so does a count. */
 .pictures { display: flex; flex: 1; align-items: center; container-type: inline-size; }
 .pictures :is(.item-icon, .more) { flex: none; width: 28px; margin-left: 2px; }
+.craving { display: flex; }
 
 .craving .item-icon {
-  display: var(--after, block);
   max-width: none;
   height: 28px;
   padding: 2px;
@@ -31,22 +31,17 @@
   background: #ffe3ef;
 }
 
-.more {
-  display: var(--after, var(--count, none));
-  color: var(--paper);
-  font-size: 13px;
-  text-align: center;
-}
+.more { display: none; color: var(--paper); font-size: 13px; text-align: center; }
 
 /* A count shows if there's no room for two more things, and it hides whatever comes after it. */
-@container (width < 120px) { [data-after="2"] { --count: block; ~ * { --after: none; } } }
-@container (width < 150px) { [data-after="3"] { --count: block; ~ * { --after: none; } } }
-@container (width < 180px) { [data-after="4"] { --count: block; ~ * { --after: none; } } }
-@container (width < 210px) { [data-after="5"] { --count: block; ~ * { --after: none; } } }
-@container (width < 240px) { [data-after="6"] { --count: block; ~ * { --after: none; } } }
-@container (width < 270px) { [data-after="7"] { --count: block; ~ * { --after: none; } } }
-@container (width < 300px) { [data-after="8"] { --count: block; ~ * { --after: none; } } }
-@container (width < 330px) { [data-after="9"] { --count: block; ~ * { --after: none; } } }
-@container (width < 360px) { [data-after="10"] { --count: block; ~ * { --after: none; } } }
-@container (width < 390px) { [data-after="11"] { --count: block; ~ * { --after: none; } } }
-@container (width < 420px) { [data-after="12"] { --count: block; ~ * { --after: none; } } }
+@container (width < 120px) { [data-after="2"] { display: block; ~ .more, ~ * svg { display: none; } } }
+@container (width < 150px) { [data-after="3"] { display: block; ~ .more, ~ * svg { display: none; } } }
+@container (width < 180px) { [data-after="4"] { display: block; ~ .more, ~ * svg { display: none; } } }
+@container (width < 210px) { [data-after="5"] { display: block; ~ .more, ~ * svg { display: none; } } }
+@container (width < 240px) { [data-after="6"] { display: block; ~ .more, ~ * svg { display: none; } } }
+@container (width < 270px) { [data-after="7"] { display: block; ~ .more, ~ * svg { display: none; } } }
+@container (width < 300px) { [data-after="8"] { display: block; ~ .more, ~ * svg { display: none; } } }
+@container (width < 330px) { [data-after="9"] { display: block; ~ .more, ~ * svg { display: none; } } }
+@container (width < 360px) { [data-after="10"] { display: block; ~ .more, ~ * svg { display: none; } } }
+@container (width < 390px) { [data-after="11"] { display: block; ~ .more, ~ * svg { display: none; } } }
+@container (width < 420px) { [data-after="12"] { display: block; ~ .more, ~ * svg { display: none; } } }
