@@ -1,12 +1,12 @@
 // These play a week on the page.
-import test_tabs { BrowserTab, css, open_tab, wait }
+import test_tabs { BrowserTab, css, wait }
 import ./player {
-  continue_from, drive_to, facing_north, facing_south, facing_west, hold, numbers, open_muted,
-  place_of, printed, spin_until, steer_until,
+  continue_from, drive_to, hold, numbers, open_muted, place_of, printed, spin_until, steer_until,
 }
 import ./rules/floor_plan { treat_place }
 import ./rules/geometry { Point }
 import ./rules/goods { Treat }
+import ./rules/headings { facing_north, facing_south, facing_west }
 import ./rules/vector { Vector }
 import ./rules/week { Weekday, seed_that_puts, spendthrift_week, week_on }
 

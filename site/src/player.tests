@@ -4,6 +4,7 @@ import test_tabs { BoundingBox, BrowserTab, becomes_true, css, open_blank_tab, o
 import ./rules/autopilot { route }
 import ./rules/geometry { Point }
 import ./rules/goods { Grocery }
+import ./rules/headings { facing_east }
 import ./rules/vector { Vector }
 import ./rules/week { Week }
 
@@ -90,9 +91,9 @@ pub fn places_of(tab: BrowserTab, selector: Str) -> List<Point> {
 pub fn cart_place(tab: BrowserTab) -> Vector { place_of(tab, ".family") }
 pub fn cart_degrees(tab: BrowserTab) -> F64 { numbers(tab, ".family", "transform")[2] }
 
-// Holds whichever keys lead toward a place, and turn the cart's nose toward `degrees`, a few frames
+// Holds whichever keys lead toward a place, and turn the cart's nose toward `heading`, a few frames
 // at a time, until `is_done` says so.
-pub fn steer_until(tab: BrowserTab, goal: Vector, degrees: F64, is_done: fn() -> Bool) {
+pub fn steer_until(tab: BrowserTab, goal: Vector, heading: F64, is_done: fn() -> Bool) {
   var last_place = cart_place(tab), last_degrees = cart_degrees(tab)
   for _ in 0..400 {
     if is_done() { return }
@@ -100,7 +101,7 @@ pub fn steer_until(tab: BrowserTab, goal: Vector, degrees: F64, is_done: fn() ->
 
     // The cart drifts, so this aims from where it's about to be.
     error = goal - place - (place - last_place) * 5.0
-    turn = degrees - facing - (facing - last_degrees) * 3.0
+    turn = heading.to_degrees() - facing - (facing - last_degrees) * 3.0
     keys =
       key_for(error.x, "left", "right") + key_for(error.y, "up", "down") + key_for(turn, "q", "e")
     for key in keys { tab.key_down(key) }
@@ -116,16 +117,10 @@ fn key_for(error: F64, less: Str, more: Str) -> List<Text> {
   if error.abs() < 6.0 { [] } else if error < 0.0 { [less] } else { [more] }
 }
 
-pub fn drive_to(tab: BrowserTab, x: F64, y: F64, degrees: F64) {
+pub fn drive_to(tab: BrowserTab, x: F64, y: F64, heading: F64) {
   goal = Vector { x, y }
-  steer_until(tab, goal, degrees, () => (cart_place(tab) - goal).length() < 15.0)
+  steer_until(tab, goal, heading, () => (cart_place(tab) - goal).length() < 15.0)
 }
-
-// These are the cart's headings, named for the way that the toddler then faces.
-pub const facing_south = -90.0
-pub const facing_west = 0.0
-pub const facing_north = 90.0
-pub const facing_east = -180.0
 
 // Fetches everything on the list and pays, with the toddler facing east all the way.
 pub fn do_the_shopping(tab: BrowserTab) {

@@ -1,9 +1,10 @@
 import test_tabs { BrowserTab, becomes_true, css, wait }
 import ../player {
-  cart_degrees, cart_place, continue_from, open_muted, open_on_phone, drive_to, facing_north,
-  facing_south, facing_west, hold, is_inside, screen_sizes, start_on_phone, start_trip, steer_until,
+  cart_degrees, cart_place, continue_from, drive_to, hold, is_inside, open_muted, open_on_phone,
+  screen_sizes, start_on_phone, start_trip, steer_until,
 }
 import ../rules/goods { Treat }
+import ../rules/headings { facing_north, facing_south, facing_west }
 import ../rules/statement { day }
 import ../rules/vector { Vector }
 import ../rules/week { spendthrift_week, waking_with, week_after, week_on }
@@ -215,12 +216,12 @@ test "of five cravings, a small phone pictures the strongest and counts the rest
 
   // On this Tuesday, the ice cream, the toffee and the cupcake are in a row north of the door.
   continue_from(tab, week_on(:tuesday, 27773, cravings: [:dinosaur, :duck]))
-  for (x, degrees, name) in [
-    (120.0, 40.0, "Ice cream"),
+  for (x, heading, name) in [
+    (120.0, 40.0.to_radians(), "Ice cream"),
     (230.0, facing_north, "Toffee"),
-    (434.0, 110.0, "Cupcake"),
+    (434.0, 110.0.to_radians(), "Cupcake"),
   ] {
-    steer_until(tab, Vector { x, y: 700.0 }, degrees, () => cravings(tab)[0] == name)
+    steer_until(tab, Vector { x, y: 700.0 }, heading, () => cravings(tab)[0] == name)
   }
 
   names: List<Text> = ["Cupcake", "Toffee", "Ice cream", "Dinosaur", "Rubber duck"]

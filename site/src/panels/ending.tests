@@ -1,8 +1,9 @@
 import test_tabs { BrowserTab, becomes_true, css, wait }
 import ../player {
-  do_the_shopping, drive_to, facing_south, facing_west, hold, open_muted, printed, screen_sizes,
-  spin_until, start_on_phone, start_trip, steer_until,
+  do_the_shopping, drive_to, hold, open_muted, printed, screen_sizes, spin_until, start_on_phone,
+  start_trip, steer_until,
 }
+import ../rules/headings { facing_south, facing_west }
 import ../rules/vector { Vector }
 
 with test_tabs

@@ -3,7 +3,8 @@ import html
 import ../rules/autopilot { shop_carefully }
 import ../rules/cart { Steering }
 import ../rules/goods { Grocery, Item, Treat }
-import ../rules/trip { facing_west, fetch, morning, park, run, run_until, trip_for }
+import ../rules/headings { facing_west }
+import ../rules/trip { fetch, morning, park, run, run_until, trip_for }
 import ../rules/vector { Vector }
 import ../rules/week { melt_down, prices_on, start_day, week_on }
 

@@ -1,5 +1,6 @@
 import ./cart { Steering }
-import ./trip { facing_east, facing_north, facing_west, morning, park, trip_for }
+import ./headings { facing_east, facing_north, facing_west }
+import ./trip { morning, park, trip_for }
 import ./vector { Vector }
 
 test "a craving, a whimper and a scream are each heard once, and a grab isn't heard at all" {

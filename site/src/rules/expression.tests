@@ -1,7 +1,6 @@
 import ./cart { Steering }
-import ./trip {
-  facing_east, facing_north, facing_west, fetch, morning, park, run, run_until, trip_for,
-}
+import ./headings { facing_east, facing_north, facing_west }
+import ./trip { fetch, morning, park, run, run_until, trip_for }
 
 fn says(trip: Trip) -> Text { expression_on(trip).words() else "" }
 

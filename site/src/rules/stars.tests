@@ -1,7 +1,8 @@
 import ./autopilot { shop }
 import ./cart { Steering }
+import ./headings { facing_east }
 import ./temper { Mood }
-import ./trip { facing_east, morning, park, run, run_until, trip_for }
+import ./trip { morning, park, run, run_until, trip_for }
 import ./vector { Vector }
 
 fn played(seed: Int, mood: Mood, is_careful: Bool) -> Trip {

@@ -1,6 +1,7 @@
 import ./autopilot { shop_carefully }
 import ./goods { Item, Treat }
-import ./trip { facing_west, fetch, park }
+import ./headings { facing_west }
+import ./trip { fetch, park }
 import ./week { Week, finish, start_day }
 
 pub fn day(stars: Int, seconds: Size, treats: [Treat] = []) -> Day {

@@ -1,8 +1,5 @@
-pub const facing_west = 0.0
-pub const facing_east = pi
-pub const facing_north = pi / 2.0
+import ./headings { facing_east, facing_north, facing_west }
 
-// The heading is named for the way that the toddler faces.
 pub fn park(edit trip: Trip, x: F64, y: F64, heading: F64) {
   trip.cart = Cart { position: Vector { x, y }, heading }
 }

@@ -4,7 +4,8 @@ import ./craving { Temptation }
 import ./floor_plan { Distraction, treat_place }
 import ./geometry { Point }
 import ./goods { Treat }
-import ./trip { facing_north, facing_west, fetch, morning, park, park_facing, run, run_until }
+import ./headings { facing_north, facing_west }
+import ./trip { fetch, park, park_facing, run, run_until }
 
 pub fn start_day(week: Week) -> Trip { week.todays_trip() else panic("the week is over") }
 

@@ -1,9 +1,10 @@
 import test_tabs { BoundingBox, BrowserTab, becomes_true, css, wait }
 import ../player {
-  cart_place, continue_from, drive_to, facing_west, hold, is_inside, open_muted, open_on_phone,
-  screen_sizes, start_on_phone, steer_until,
+  cart_place, continue_from, drive_to, hold, is_inside, open_muted, open_on_phone, screen_sizes,
+  start_on_phone, steer_until,
 }
 import ../rules/geometry { Point }
+import ../rules/headings { facing_west }
 import ../rules/vector { Vector }
 import ../rules/week { spendthrift_week, week_on }
 

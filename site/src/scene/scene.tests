@@ -1,8 +1,9 @@
 import test_tabs { becomes_true, css, wait }
 import ../player {
-  cart_degrees, cart_place, continue_from, open_muted, place_of, drive_to, facing_north,
-  facing_south, facing_west, numbers, start_trip, steer_until,
+  cart_degrees, cart_place, continue_from, drive_to, numbers, open_muted, place_of, start_trip,
+  steer_until,
 }
+import ../rules/headings { facing_north, facing_south, facing_west }
 import ../rules/week { seed_that_puts, week_on }
 
 with test_tabs
@@ -57,7 +58,7 @@ test "the dotted line leads to a ghost until he glimpses the treat, and then he 
     :donut,
   ]))
   steer_until(tab, Vector { x: 130.0, y: 700.0 }, facing_south, () => cart_place(tab).y < 720.0)
-  drive_to(tab, 125.0, 540.0, facing_south - 45.0)
+  drive_to(tab, 125.0, 540.0, facing_south - 45.0.to_radians())
   wait(1s)
   expect cart_place(tab).rounded().is_within(78, place_of(tab, ".craved").rounded())
   expect tab.attribute(css(".ghost-treat"), "data-name") == "Donut"
