@@ -1,6 +1,6 @@
 // These draw the receipt outside a page, so they can try many carts without driving to each thing.
 import html
-import ../rules/autopilot { shop_carefully }
+import ../rules/autopilot { shop_with_a_second_try }
 import ../rules/cart { Steering }
 import ../rules/goods { Grocery, Item, Treat }
 import ../rules/headings { facing_west }
@@ -183,7 +183,7 @@ test "a meltdown on Friday is charged the sale prices" {
 test "a paid Thursday with nothing grabbed has the usual prices, no tax and no saving" {
   week = week_on(:thursday, 0)
   var trip = start_day(week)
-  shop_carefully(edit trip)
+  shop_with_a_second_try(edit trip)
   prices = prices_on(week.today())
   expect trip.has_paid and trip.basket.size == 9 and prices == :sale
   expect printed(trip, "Purchases", prices: prices) == rows_for(trip.basket, 100)

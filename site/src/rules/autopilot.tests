@@ -50,22 +50,24 @@ fn go_round(edit stops: List<Stop>, to: Vector) {
   }
 }
 
-// A shopper who isn't careful never turns the cart.
-pub fn shop(edit trip: Trip, is_careful: Bool) {
+// What the shopper does about the treats that the toddler is about to see.
+pub type Turning = never_turn | turn_away
+
+pub fn shop(edit trip: Trip, turning: Turning) {
   stops = route(trip.list)
   for i, stop in stops {
-    go_to(edit trip, stop, i == stops.size - 1, it => if is_careful {
-      twist_for(it, safest_turn(it))
-    } else {
-      0.0
+    go_to(edit trip, stop, i == stops.size - 1, it => match turning {
+      :never_turn => 0.0
+      :turn_away => twist_for(it, safest_turn(it))
     })
   }
 }
 
-// Forethought is slow, so it's kept for the few trips that need it.
-pub fn shop_carefully(edit trip: Trip) {
+// If turning away ends in a meltdown, this takes the trip back and plays it with forethought.
+// That's slow, so it's kept for the few trips that need it.
+pub fn shop_with_a_second_try(edit trip: Trip) {
   var tried = copy trip
-  shop(edit tried, true)
+  shop(edit tried, :turn_away)
   if tried.has_paid { trip = tried } else { shop_with_forethought(edit trip) }
 }
 

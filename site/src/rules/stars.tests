@@ -1,26 +1,26 @@
-import ./autopilot { shop }
+import ./autopilot { Turning, shop }
 import ./cart { Steering }
 import ./headings { facing_east }
 import ./temper { Mood }
 import ./trip { morning, park, run, run_until, trip_for }
 import ./vector { Vector }
 
-fn played(seed: Int, mood: Mood, is_careful: Bool) -> Trip {
+fn played(seed: Int, mood: Mood, turning: Turning) -> Trip {
   var trip = Trip(seed, mood)
-  shop(edit trip, is_careful)
+  shop(edit trip, turning)
   trip
 }
 
 test "a careful shopper can finish any list in any mood" (seed: Int, mood: Mood) {
-  expect played(seed, mood, true).has_paid
+  expect played(seed, mood, :turn_away).has_paid
 }
 
 test "all five stars can be won in the worst mood" {
-  expect stars_for(played(0, :overtired, true)) == Star.all
+  expect stars_for(played(0, :overtired, :turn_away)) == Star.all
 }
 
 test "a shopper who never turns the cart ends in a meltdown, which earns no stars" {
-  trip = played(each(0..5), :overtired, false)
+  trip = played(each(0..5), :overtired, :never_turn)
   expect trip.temper.meltdown is not none and stars_for(trip) == []
 }
 
@@ -28,7 +28,7 @@ fn trip_after(start: Steering, start_ticks: Int, idle_ticks: Int) -> Trip {
   var trip = Trip(0, :rested)
   for _ in 0..start_ticks { trip.tick(start) }
   for _ in 0..idle_ticks { trip.tick(Steering {}) }
-  shop(edit trip, true)
+  shop(edit trip, :turn_away)
   trip
 }
 

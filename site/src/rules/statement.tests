@@ -1,4 +1,4 @@
-import ./autopilot { shop_carefully }
+import ./autopilot { shop_with_a_second_try }
 import ./goods { Item, Treat }
 import ./headings { facing_west }
 import ./trip { fetch, park }
@@ -75,7 +75,7 @@ test "the sale lets a week be the best, though the usual prices would have overs
     var trip = start_day(week)
     if grab is some(treat) { fetch(edit trip, :treat(treat)) }
     park(edit trip, 130.0, 690.0, facing_west)
-    shop_carefully(edit trip)
+    shop_with_a_second_try(edit trip)
     finish(edit week, trip)
     left.push("{Statement(week.days).money_left}")
   }

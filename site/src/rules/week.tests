@@ -1,4 +1,4 @@
-import ./autopilot { shop, shop_carefully }
+import ./autopilot { Turning, shop, shop_with_a_second_try }
 import ./cart { Steering }
 import ./craving { Temptation }
 import ./floor_plan { Distraction, treat_place }
@@ -156,21 +156,21 @@ test "a careful shopper can finish any day, whatever he wakes up craving" (
 ) {
   set_time_limit(120s)
   var trip = start_day(week_on(day, seed, cravings: if day == :monday { [] } else { [one, other] }))
-  shop_carefully(edit trip)
+  shop_with_a_second_try(edit trip)
   expect trip.has_paid
 }
 
 // This gives his cravings and grabs, and then his fuss, the ticks and the stars.
-fn outcome(day: Weekday, seed: Int, is_careful: Bool) -> (Text, Text, Int, Int, Int) {
+fn outcome(day: Weekday, seed: Int, turning: Turning) -> (Text, Text, Int, Int, Int) {
   var trip = start_day(week_on(day, seed, cravings: [:balloon, :soda]))
-  shop(edit trip, is_careful)
+  shop(edit trip, turning)
   cravings = trip.toddler.cravings().map(it => it.treat.name).join(" ")
   grabs = trip.basket.filter(it => it is :treat(_)).map(it => it.label()).join(", ")
   (cravings, grabs, trip.temper.fuss(), trip.ticks, stars_for(trip).size)
 }
 
 test "the same driving ends Thursday and Friday just as it did before there was a sale" {
-  expect outcome(:thursday, 0, false)
+  expect outcome(:thursday, 0, :never_turn)
     == (
       "cupcake chocolate cookie lollipop gummy_bear dinosaur soda",
       "Balloon, Sugar Comets",
@@ -178,7 +178,8 @@ test "the same driving ends Thursday and Friday just as it did before there was 
       1901,
       2,
     )
-  expect outcome(:thursday, 2, true) == ("balloon cookie soda", "", 11_112, 2293, 4)
-  expect outcome(:friday, 3, false) == ("cookie gumballs donut soda", "Balloon", 100_000, 1158, 0)
-  expect outcome(:friday, 3, true) == ("soda", "Balloon", 33_178, 2157, 3)
+  expect outcome(:thursday, 2, :turn_away) == ("balloon cookie soda", "", 11_112, 2293, 4)
+  expect outcome(:friday, 3, :never_turn)
+    == ("cookie gumballs donut soda", "Balloon", 100_000, 1158, 0)
+  expect outcome(:friday, 3, :turn_away) == ("soda", "Balloon", 33_178, 2157, 3)
 }
