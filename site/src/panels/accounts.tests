@@ -2,8 +2,7 @@ import test_tabs { BrowserTab, css, wait }
 import ../player {
   continue_from, do_the_shopping, open_muted, open_on_phone, printed, screen_sizes, spin_until,
 }
-import ../rules/statement { day }
-import ../rules/week { spendthrift_week, week_after }
+import ../rules/week { ended_day, overspent_friday, spendthrift_week, week_after }
 
 with test_tabs
 
@@ -24,12 +23,7 @@ fn table_rows(tab: BrowserTab) -> List<Text> {
 test "the statement lists each day once and adds them up, after a reload on Friday's receipt" {
   set_time_limit(120s)
   tab = open_with_records(10)
-  continue_from(tab, week_after([
-    day(5, 40, treats: [:donut, :lollipop]),
-    day(5, 61, treats: [:donut]),
-    day(5, 9, treats: [:dinosaur]),
-    day(4, 30),
-  ]))
+  continue_from(tab, overspent_friday())
   expect tab.texts(css(".today b")) == ["Friday", "$7.77 overspent"]
   spin_until(tab, () => tab.is_visible("Meltdown!"))
   expect printed(tab, "Driving")[0] == "Time in store 0:07"
@@ -60,7 +54,7 @@ test "a paid Friday is on the statement as on its receipt, and sets only the wee
   tab = open_with_records(20)
 
   // On this Friday it's enough to keep him facing east.
-  continue_from(tab, week_after(List.filled(4, day(5, 30)), seed: 1022))
+  continue_from(tab, week_after(List.filled(4, ended_day(5, 30)), seed: 1022))
   do_the_shopping(tab)
   expect tab.is_visible("Thank you. Come again!") and tab.count(css(".new-best")) == 0
   (stars, time) = (tab.count(css(".earned")), tab.texts(css(".clock"))[0])
@@ -112,7 +106,7 @@ test "on any screen, the widest statement needs no scrolling sideways" {
 
 fn open_fridays_receipt() -> BrowserTab {
   tab = open_muted()
-  continue_from(tab, week_after(List.filled(4, day(5, 30))))
+  continue_from(tab, week_after(List.filled(4, ended_day(5, 30))))
   spin_until(tab, () => tab.is_visible("Meltdown!"))
   tab
 }

@@ -5,9 +5,8 @@ import ../player {
 }
 import ../rules/goods { Treat }
 import ../rules/headings { facing_north, facing_south, facing_west }
-import ../rules/statement { day }
 import ../rules/vector { Vector }
-import ../rules/week { spendthrift_week, waking_with, week_after, week_on }
+import ../rules/week { overspent_friday, spendthrift_week, week_on }
 
 with test_tabs
 
@@ -89,12 +88,7 @@ test "on the narrowest phone, Friday's dashboard shows the day, the sale and the
   set_time_limit(120s)
   tab = open_on_phone()
   tab.resize(320, 568)
-  continue_from(tab, week_after([
-    day(5, 40, treats: [:donut, :lollipop]),
-    day(5, 61, treats: [:donut]),
-    day(5, 9, treats: [:dinosaur]),
-    day(4, 30),
-  ]))
+  continue_from(tab, overspent_friday())
   for text in ["Friday", "Skipped his nap", "Treats 40% off", "$7.77 overspent"] {
     expect tab.is_visible(text)
   }
@@ -296,9 +290,7 @@ test "however many cravings he has, as many as fit are whole, and the store stay
 test "at any text size, a phone's dashboard is whole on a Friday with two waking cravings" {
   set_time_limit(120s)
   tab = open_on_phone()
-  grabs: List<List<Treat>> = [[:donut, :lollipop], [:donut], [:dinosaur], []]
-  week = week_after(grabs.map(treats => day(5, 40, treats: treats)))
-  continue_from(tab, waking_with(week, [:cupcake, :toffee]))
+  continue_from(tab, overspent_friday(cravings: [:cupcake, :toffee]))
   expect tab.texts(css(".today b")) == ["Friday", "$7.77 overspent"]
   for (width, height) in [(375, 667), (320, 568)] {
     expect fits(tab, width, height) and pictured(tab) == ["Cupcake", "Toffee"]
@@ -320,7 +312,7 @@ test "at any text size, on any screen, everything on the fullest dashboard is wh
   is_touch = each(true, false)
   tab = if is_touch { open_on_phone() } else { open_muted() }
   smallest_button = if is_touch { 44.0 } else { 32.0 }
-  continue_from(tab, waking_with(spendthrift_week(4), [:cupcake, :toffee]))
+  continue_from(tab, spendthrift_week(4, cravings: [:cupcake, :toffee]))
   hold(tab, "left", 500ms)
   hold(tab, "e", 10s)
   expect tab.texts(css(".fuss, .money")) == ["Fuss 100%", "$195.20 overspent"]

@@ -1,21 +1,16 @@
 import ./autopilot { shop_with_a_second_try }
-import ./goods { Item, Treat }
+import ./goods { Treat }
 import ./headings { facing_west }
 import ./trip { fetch, park }
-import ./week { Week, finish, start_day }
-
-pub fn day(stars: Int, seconds: Size, treats: [Treat] = []) -> Day {
-  basket = [Item.grocery(:milk)] + treats.map(it => Item.treat(it))
-  Day { basket, stars, ticks: seconds * 60 + 59 }
-}
+import ./week { Week, ended_day, finish, start_day }
 
 test "each day's tax is rounded by itself, and the treat money can be overspent" {
   days = [
-    day(3, 40, treats: [:donut, :lollipop]),
-    day(2, 61, treats: [:donut]),
-    day(0, 9, treats: [:dinosaur]),
-    day(4, 30),
-    day(5, 35),
+    ended_day(3, 40, treats: [:donut, :lollipop]),
+    ended_day(2, 61, treats: [:donut]),
+    ended_day(0, 9, treats: [:dinosaur]),
+    ended_day(4, 30),
+    ended_day(5, 35),
   ]
   expect List.filled_by(6, count => balance(Statement(days[..count]).money_left)) == [
     "$10.00 left", "$7.65 left", "$6.26 left", "$7.77 overspent", "$7.77 overspent",
@@ -36,7 +31,11 @@ fn week_of(stars: [Int], seconds_each: Size, treats: [Treat] = []) -> Statement 
   Statement(
     List.filled_by(
       stars.size,
-      i => day(stars[i], seconds_each, treats: if i < treats.size { [treats[i]] } else { [] }),
+      i => ended_day(
+        stars[i],
+        seconds_each,
+        treats: if i < treats.size { [treats[i]] } else { [] },
+      ),
     )
   )
 }

@@ -17,33 +17,47 @@ pub fn melt_down(edit trip: Trip) {
 
 pub fn finish(edit week: Week, trip: Trip) { expect week.end_day(copy week, trip) }
 
-// This skips to a day, on which he wakes craving these treats where they stood the day before.
+// The week once these days have ended. He wakes craving these treats where they stood the day
+// before.
+pub fn week_after(days: [Day], seed: Int = 0, cravings: [Treat] = []) -> Week {
+  yesterday = layout_on(Weekday.all[max(days.size - 1, 0)], seed)
+  memories = cravings.map(treat => Memory { treat, at: yesterday.place(treat), ticks_seen: 42 })
+  Week { seed, days, memories }
+}
+
+// A day on which the parent bought milk, and he grabbed these treats.
+pub fn ended_day(stars: Int, seconds: Size, treats: [Treat] = []) -> Day {
+  basket = [Item.grocery(:milk)] + treats.map(it => Item.treat(it))
+  Day { basket, stars, ticks: seconds * 60 + 59 }
+}
+
+// This skips to a day, with nothing bought or earned before it.
 pub fn week_on(day: Weekday, seed: Int, cravings: [Treat] = []) -> Week {
-  yesterday = layout_on(Weekday.all[max(Int(day) - 1, 0)], seed)
-  Week {
-    seed,
-    days: List.filled(Int(day), Day { basket: [], stars: 0, ticks: 0 }),
-    memories: cravings.map(treat => Memory { treat, at: yesterday.place(treat), ticks_seen: 42 }),
-  }
+  blank = Day { basket: [], stars: 0, ticks: 0 }
+  week_after(List.filled(Int(day), blank), seed: seed, cravings: cravings)
+}
+
+// It begins with $7.77 overspent.
+pub fn overspent_friday(cravings: [Treat] = []) -> Week {
+  days = [
+    ended_day(5, 40, treats: [:donut, :lollipop]),
+    ended_day(5, 61, treats: [:donut]),
+    ended_day(5, 9, treats: [:dinosaur]),
+    ended_day(4, 30),
+  ]
+  week_after(days, cravings: cravings)
+}
+
+// On each of the days so far, he grabbed everything in the store.
+pub fn spendthrift_week(days: Size, cravings: [Treat] = []) -> Week {
+  basket = Grocery.all[..9].map(it => Item.grocery(it)) + Treat.all.map(it => Item.treat(it))
+  week_after(List.filled(days, Day { basket, stars: 2, ticks: 14_000 }), cravings: cravings)
 }
 
 pub fn seed_that_puts(treat: Treat, day: Weekday, x: Int, y: Int) -> Int {
   var seed = 0
   while layout_on(day, seed).place(treat) != Point { x, y } { seed += 1 }
   seed
-}
-
-pub fn week_after(days: [Day], seed: Int = 0) -> Week { Week { seed, days, memories: [] } }
-
-pub fn waking_with(week: Week, cravings: [Treat]) -> Week {
-  day = week.today() else panic("the week is over")
-  Week { ..week, memories: week_on(day, week.seed, cravings: cravings).memories }
-}
-
-// On each of the days so far, he grabbed everything in the store.
-pub fn spendthrift_week(days: Size) -> Week {
-  basket = Grocery.all[..9].map(it => Item.grocery(it)) + Treat.all.map(it => Item.treat(it))
-  week_after(List.filled(days, Day { basket, stars: 2, ticks: 14_000 }))
 }
 
 fn feelings_for(trip: Trip, treat: Treat) -> Temptation { trip.toddler.temptations[Int(treat)] }
