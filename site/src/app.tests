@@ -1,5 +1,7 @@
-import test_tabs { BrowserTab, becomes_true, css, open_tab, wait }
-import ./player { cart_place, continue_from, hold, open_muted, start_trip }
+import test_tabs { BrowserTab, css, open_tab, wait }
+import ./player {
+  cart_place, continue_from, hold, open_muted, spin_to_meltdown, spin_until, start_trip,
+}
 import ./rules/week { spendthrift_week }
 
 with test_tabs
@@ -56,13 +58,8 @@ fn open_at(screen: Screen) -> BrowserTab {
   tab = start_trip(mood: "Skipped his nap", frames_per_second: 10)
   if screen is :pause | :welcome { tab.click("Pause") }
   if screen == :welcome { tab.click("Abandon the cart") }
-  if screen is :scream | :receipt {
-    tab.key_down("e")
-    expect becomes_true(30s, () => tab.is_visible("WAAAAAH!"))
-    tab.key_up("e")
-  }
-
-  if screen == :receipt { expect becomes_true(3s, () => tab.is_visible("Meltdown!")) }
+  if screen == :scream { spin_until(tab, () => tab.is_visible("WAAAAAH!")) }
+  if screen == :receipt { spin_to_meltdown(tab) }
   tab
 }
 

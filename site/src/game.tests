@@ -1,7 +1,8 @@
 // These play a week on the page.
 import test_tabs { BrowserTab, css, wait }
 import ./player {
-  continue_from, drive_to, hold, numbers, open_muted, place_of, printed, spin_until, steer_until,
+  continue_from, drive_to, hold, numbers, open_muted, place_of, printed, spin_to_meltdown,
+  steer_until,
 }
 import ./rules/floor_plan { treat_place }
 import ./rules/geometry { Point }
@@ -13,11 +14,6 @@ import ./rules/week { Weekday, seed_that_puts, spendthrift_week, week_on }
 with test_tabs
 
 fn heading(tab: BrowserTab) -> List<Text> { tab.texts(css(".today > :not(:last-child), .money")) }
-
-fn end_the_day(tab: BrowserTab) {
-  tab.set_frame_rate(10)
-  spin_until(tab, () => tab.count(css(".receipt")) == 1)
-}
 
 fn spots(tab: BrowserTab) -> List<Point> {
   Treat.all.map(it => place_of(tab, ".treat[data-name='{it.label}']").rounded())
@@ -60,7 +56,7 @@ test "a grab comes out of the treat money once, and the next day has its own lis
 
   // Here the pinwheel would keep calming him.
   drive_to(tab, 130.0, 760.0, facing_south)
-  end_the_day(tab)
+  spin_to_meltdown(tab)
   expect heading(tab) == ["Monday", "Just napped", "$4.61 left"]
   expect printed(tab, "Sums").last() == "Total $5.39" and not tab.is_visible("Same list again")
 
@@ -78,7 +74,7 @@ test "a reload keeps each day that has ended, and starts an unfinished one again
   continue_from(tab, week_on(:wednesday, seed_that_puts(:soda, :thursday, 780, 834), cravings: [
     :duck, :dinosaur,
   ]))
-  end_the_day(tab)
+  spin_to_meltdown(tab)
   tab.reload()
   expect tab.has_text(css(".week-note"), "It's Thursday in your week.")
   tab.click("Continue")
@@ -107,7 +103,7 @@ test "a whole week's statement matches its five receipts, with a reload before a
     }
 
     // The cart holds no groceries, so the total is all treats and tax.
-    end_the_day(tab)
+    spin_to_meltdown(tab)
     time = printed(tab, "Driving")[0].replace("Time in store ", "")
     total = printed(tab, "Sums")[2].replace("Total ", "")
     expected += [day.label, "0", time, total, total]
@@ -132,7 +128,7 @@ test "a single trip between two days plays as ever, and leaves the week alone" {
   expect heading(tab) == [] and spots(tab) == Treat.all.map(treat_place)
   expect tab.texts(css(".fuss, .cravings, .clock")) == ["Fuss 2%", "No cravings", "0:05"]
 
-  end_the_day(tab)
+  spin_to_meltdown(tab)
   expect tab.is_visible("Same list again") and not tab.is_visible("Next day")
   tab.click("New trip")
   tab.click("Continue")
@@ -146,7 +142,7 @@ test "when two tabs play the same day, only the first to end it counts" {
   second.click("Continue")
   second.key_down("e")
   wait(2s)
-  end_the_day(first)
+  spin_to_meltdown(first)
   notice = "Your week has moved on in another tab, so this trip doesn't count."
   expect first.is_visible(notice) and not second.is_visible(notice)
   for tab in [first, second] {
@@ -160,7 +156,7 @@ test "with storage full, the week goes on until a reload" {
   tab = open_muted()
   tab.set_storage_full(true)
   tab.click("Shop a week")
-  end_the_day(tab)
+  spin_to_meltdown(tab)
   tab.click("Next day")
   expect heading(tab).first() == "Tuesday"
 }
@@ -218,7 +214,7 @@ const cupcake_seed = 2
 
 fn grab_and_melt_down(tab: BrowserTab, label: Str) {
   grab_at_the_front(tab, 780.0, label)
-  end_the_day(tab)
+  spin_to_meltdown(tab)
 }
 
 fn saving(tab: BrowserTab) -> List<Text> { tab.texts(css(".sums + .saving")) }
@@ -232,14 +228,14 @@ test "on Thursday the treat money and a meltdown's receipt go by the sale price"
   grab_at_the_front(tab, 780.0, "Cupcake")
   expect heading(tab).last() == "$8.22 left"
 
-  end_the_day(tab)
+  spin_to_meltdown(tab)
   expect tab.is_visible("Meltdown!") and printed(tab, "Secretly grabbed") == ["Cupcake $1.65"]
   expect printed(tab, "Sums") == ["Subtotal $1.65", "Treat tax 8% $0.13", "Total $1.78"]
   expect saving(tab) == ["You saved $1.10"] and tab.texts(css(".total")) == ["Total $1.78"]
 
   tab.reload()
   tab.click("Continue")
-  end_the_day(tab)
+  spin_to_meltdown(tab)
   expect saving(tab) == []
   tab.click("See the statement")
   expect tab.texts(css(".statement tbody tr:nth-child(4) td"))[3..] == ["$1.78", "$1.78"]
@@ -270,7 +266,7 @@ test "a single trip after an abandoned Friday has no sale, and Friday still has"
     tab.count(css(".basket [data-item='Rubber duck']")) == 1
   })
 
-  end_the_day(tab)
+  spin_to_meltdown(tab)
   expect heading(tab) == [] and saving(tab) == []
   expect printed(tab, "Secretly grabbed") == ["Rubber duck $3.25"]
   expect printed(tab, "Sums")[1] == "Treat tax 8% $0.26"
@@ -313,7 +309,7 @@ test "a week that was saved before there was a sale goes on as it was, and has t
   expect tab.texts(css(".craving")) == ["Dinosaur"]
   expect numbers(tab, ".memory", "points")[..2] == [434.0, 310.0]
 
-  end_the_day(tab)
+  spin_to_meltdown(tab)
   tab.click("Next day")
   tab.set_frame_rate(20)
   grab_at_the_front(tab, 780.0, "Cupcake")
@@ -324,7 +320,7 @@ test "a Thursday that ended before there was a sale is on the statement as on it
   set_time_limit(120s)
   tab = continue_old_week(4)
   expect heading(tab) == ["Friday", "Skipped his nap", "Treats 40% off", "$1.64 left"]
-  end_the_day(tab)
+  spin_to_meltdown(tab)
   tab.click("See the statement")
   expect tab.texts(css(".statement tbody tr:nth-child(4) td"))[3..] == ["$2.97", "$2.97"]
   expect tab.texts(css(".total")) == ["Treat money: $1.64 left"]

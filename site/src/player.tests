@@ -34,6 +34,13 @@ pub fn spin_until(tab: BrowserTab, is_done: fn() -> Bool) {
   tab.key_up("e")
 }
 
+// Ends the trip, and waits for its receipt. That takes a while, so it lowers the frame rate.
+pub fn spin_to_meltdown(tab: BrowserTab) {
+  tab.set_frame_rate(10)
+  spin_until(tab, () => tab.is_visible("Meltdown!"))
+  expect tab.count(css(".receipt")) == 1
+}
+
 pub fn printed(tab: BrowserTab, part: Str) -> List<Text> {
   tab.texts(css("[aria-label='{part}'] li"))
 }

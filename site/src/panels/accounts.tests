@@ -1,6 +1,7 @@
 import test_tabs { BrowserTab, css, wait }
 import ../player {
-  continue_from, do_the_shopping, open_muted, open_on_phone, printed, screen_sizes, spin_until,
+  continue_from, do_the_shopping, open_muted, open_on_phone, printed, screen_sizes,
+  spin_to_meltdown,
 }
 import ../rules/week { ended_day, overspent_friday, spendthrift_week, week_after }
 
@@ -25,7 +26,7 @@ test "the statement lists each day once and adds them up, after a reload on Frid
   tab = open_with_records(10)
   continue_from(tab, overspent_friday())
   expect tab.texts(css(".today b")) == ["Friday", "$7.77 overspent"]
-  spin_until(tab, () => tab.is_visible("Meltdown!"))
+  spin_to_meltdown(tab)
   expect printed(tab, "Driving")[0] == "Time in store 0:07"
   expect tab.is_visible("See the statement") and not tab.is_visible("Next day")
 
@@ -107,7 +108,7 @@ test "on any screen, the widest statement needs no scrolling sideways" {
 fn open_fridays_receipt() -> BrowserTab {
   tab = open_muted()
   continue_from(tab, week_after(List.filled(4, ended_day(5, 30))))
-  spin_until(tab, () => tab.is_visible("Meltdown!"))
+  spin_to_meltdown(tab)
   tab
 }
 

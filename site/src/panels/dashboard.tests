@@ -1,7 +1,7 @@
-import test_tabs { BrowserTab, becomes_true, css, wait }
+import test_tabs { BrowserTab, css, wait }
 import ../player {
   cart_degrees, cart_place, continue_from, drive_to, hold, is_inside, open_muted, open_on_phone,
-  screen_sizes, start_on_phone, start_trip, steer_until,
+  screen_sizes, spin_to_meltdown, start_on_phone, start_trip, steer_until,
 }
 import ../rules/goods { Treat }
 import ../rules/headings { facing_north, facing_south, facing_west }
@@ -66,8 +66,7 @@ test "on any screen, nothing on the dashboard is cut off or covers anything else
   // A meltdown gives the meter its widest figure, and by the west wall he can see no treats.
   hold(tab, "left", 500ms)
   wait(1s)
-  tab.key_down("e")
-  expect becomes_true(60s, () => tab.is_visible("Meltdown!"))
+  spin_to_meltdown(tab)
   expect tab.texts(css(".fuss, .cravings")) == ["Fuss 100%", "No cravings"]
   expect screen_sizes().filter(((width, height)) => not fits(tab, width, height)) == []
 }
@@ -314,7 +313,7 @@ test "at any text size, on any screen, everything on the fullest dashboard is wh
   smallest_button = if is_touch { 44.0 } else { 32.0 }
   continue_from(tab, spendthrift_week(4, cravings: [:cupcake, :toffee]))
   hold(tab, "left", 500ms)
-  hold(tab, "e", 10s)
+  spin_to_meltdown(tab)
   expect tab.texts(css(".fuss, .money")) == ["Fuss 100%", "$195.20 overspent"]
 
   // The extra sizes are on both sides of the dashboard's own breaks.

@@ -1,7 +1,7 @@
 import test_tabs { BrowserTab, becomes_true, css, wait }
 import ../player {
-  do_the_shopping, drive_to, hold, open_muted, printed, screen_sizes, spin_until, start_on_phone,
-  start_trip, steer_until,
+  do_the_shopping, drive_to, hold, open_muted, printed, screen_sizes, spin_to_meltdown, spin_until,
+  start_on_phone, start_trip, steer_until,
 }
 import ../rules/headings { facing_south, facing_west }
 import ../rules/vector { Vector }
@@ -83,7 +83,7 @@ test "a trip with two grabs and two near tantrums has them all on its receipt" {
   tab.set_frame_rate(10)
   spin_until(tab, () => tab.count(css(".alarmed")) == 1)
   expect becomes_true(30s, () => tab.count(css(".alarmed")) == 0)
-  spin_until(tab, () => tab.is_visible("Meltdown!"))
+  spin_to_meltdown(tab)
 
   expect printed(tab, "Purchases") == ["Apples $4.29"]
   expect printed(tab, "Secretly grabbed") == ["Soda $1.79", "Balloon $4.99"]
@@ -112,8 +112,7 @@ test "a record is saved for the mood that was played, and leaves the others alon
 
   // A meltdown afterward is no record, and doesn't cost that one.
   tab.click("Same list again")
-  tab.set_frame_rate(10)
-  spin_until(tab, () => tab.is_visible("Meltdown!"))
+  spin_to_meltdown(tab)
   expect not tab.is_visible("Your best yet in this mood!")
   tab.reload()
   expect tab.texts(css(".moods button"))
@@ -133,18 +132,16 @@ test "on any screen, the total shows without scrolling" {
   // A dialog may scroll as it opens, so this opens it on the smallest screen, held each way.
   (width, height) = each((320, 568), (568, 320))
   tab.resize(width, height)
-  spin_until(tab, () => tab.is_visible("Meltdown!"))
+  spin_to_meltdown(tab)
   expect shows_the_total(tab, width, height)
   expect screen_sizes().filter(size => not shows_the_total(tab, size.0, size.1)) == []
 }
-
-fn end_the_trip(tab: BrowserTab) { spin_until(tab, () => tab.is_visible("Meltdown!")) }
 
 test "on Monday's receipt, Enter starts Tuesday" {
   set_time_limit(120s)
   tab = open_muted()
   tab.click("Shop a week")
-  end_the_trip(tab)
+  spin_to_meltdown(tab)
   tab.press("enter")
   expect tab.count(css("dialog")) == 0
   expect tab.texts(css(".clock, .today > b")) == ["0:00", "Tuesday"]
@@ -154,12 +151,12 @@ test "on a single trip's receipt, Enter starts the same list, unless it's on ano
   set_time_limit(120s)
   tab = start_trip(mood: "Skipped his nap", frames_per_second: 10)
   list = tab.texts(css(".shopping-list li"))
-  end_the_trip(tab)
+  spin_to_meltdown(tab)
   tab.press("enter")
   expect tab.count(css("dialog")) == 0 and tab.texts(css(".clock")) == ["0:00"]
   expect tab.texts(css(".shopping-list li")) == list
 
-  end_the_trip(tab)
+  spin_to_meltdown(tab)
   tab.press("tab")
   tab.press("tab")
   expect tab.is_focused("New trip")
