@@ -69,6 +69,12 @@ pub fn screen_sizes() -> List<(Int, Int)> {
   upright + upright.map(it => (it.1, it.0))
 }
 
+// Puts a finger on the store, moves it this far, and leaves it there.
+pub fn drag(tab: BrowserTab, dx: F64, dy: F64) {
+  tab.finger_down(css(".touchpad"), 100.0, 300.0)
+  tab.finger_move(css(".touchpad"), 100.0 + dx, 300.0 + dy)
+}
+
 pub fn hold(tab: BrowserTab, key: Str, time: Duration) {
   tab.key_down(key)
   wait(time)

@@ -1,19 +1,12 @@
 import test_tabs { BrowserTab, css, wait }
 import ./player {
-  cart_degrees, cart_place, continue_from, hold, numbers, open_on_phone, places_of, screen_sizes,
-  start_on_phone,
+  cart_degrees, cart_place, continue_from, drag, hold, open_on_phone, screen_sizes, start_on_phone,
 }
 import ./rules/floor_plan
 import ./rules/geometry { Point }
-import ./rules/goods { Treat }
 import ./rules/week { week_on }
 
 with test_tabs
-
-fn drag(tab: BrowserTab, dx: F64, dy: F64) {
-  tab.finger_down(css(".touchpad"), 100.0, 300.0)
-  tab.finger_move(css(".touchpad"), 100.0 + dx, 300.0 + dy)
-}
 
 test "one thumb slides while the other spins, and each lets go by itself" {
   set_time_limit(120s)
@@ -57,23 +50,14 @@ test "a touch that's canceled lets go of the stick and the button" {
   expect tab.count(css(".joystick")) == 0
 }
 
-test "on a phone, the view and the map follow the cart" {
+test "on a phone, the view follows the cart" {
   set_time_limit(120s)
   tab = start_on_phone()
   drag(tab, 60.0, -8.0)
   wait(2500ms)
   cart = tab.bounding_box(css(".family"))
   expect cart_place(tab).x > 600.0 and (cart.x + cart.width / 2.0).is_near(195.0, 10.0)
-  expect tab.bounding_box(css(".minimap")).width > 100.0 and tab.count(css(".minimap .goal")) == 9
-  expect numbers(tab, ".you", "cx")[0].is_near(cart_place(tab).x, 6.0)
   expect not tab.overflows_horizontally(css("html"))
-}
-
-test "a phone's map shows every treat where it stands" {
-  set_time_limit(120s)
-  tab = start_on_phone()
-  expect places_of(tab, ".map-treat") == Treat.all.map(floor_plan.treat_place)
-  expect tab.bounding_boxes(css(".map-treat")).all(it => it.width > 6.0)
 }
 
 test "dragging the mouse slides the cart" {
@@ -132,14 +116,4 @@ test "on any screen, the toddler is in sight and uncovered all the way round the
     expect screen_sizes().filter(((width, height)) => not shows_the_toddler(tab, width, height))
       == []
   }
-}
-
-test "a drag steers from the strip that the map is in, too" {
-  set_time_limit(120s)
-  tab = start_on_phone()
-  tab.resize(667, 375)
-  tab.finger_down(css(".touchpad"), 580.0, 40.0)
-  tab.finger_move(css(".touchpad"), 640.0, 40.0)
-  wait(500ms)
-  expect cart_place(tab).x > 200.0
 }

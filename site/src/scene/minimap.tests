@@ -1,9 +1,11 @@
 import test_tabs { BoundingBox, BrowserTab, becomes_true, css, wait }
 import ../player {
-  cart_place, continue_from, drive_to, hold, is_inside, open_muted, open_on_phone, screen_sizes,
-  start_on_phone, steer_until,
+  cart_place, continue_from, drag, drive_to, hold, is_inside, numbers, open_muted, open_on_phone,
+  places_of, screen_sizes, start_on_phone, steer_until,
 }
+import ../rules/floor_plan
 import ../rules/geometry { Point }
+import ../rules/goods { Treat }
 import ../rules/headings { facing_west }
 import ../rules/vector { Vector }
 import ../rules/week { spendthrift_week, week_on }
@@ -123,4 +125,30 @@ test "every small screen has a whole map, which covers no part of the store and 
     tab.resize(width, height)
     expect tab.bounding_box(css(".minimap")) == place
   }
+}
+
+test "a phone's map shows every treat where it stands" {
+  set_time_limit(120s)
+  tab = start_on_phone()
+  expect places_of(tab, ".map-treat") == Treat.all.map(floor_plan.treat_place)
+  expect tab.bounding_boxes(css(".map-treat")).all(it => it.width > 6.0)
+}
+
+test "a phone's map follows the cart" {
+  set_time_limit(120s)
+  tab = start_on_phone()
+  drag(tab, 60.0, -8.0)
+  wait(2500ms)
+  expect tab.bounding_box(css(".minimap")).width > 100.0 and tab.count(css(".minimap .goal")) == 9
+  expect cart_place(tab).x > 600.0 and numbers(tab, ".you", "cx")[0].is_near(cart_place(tab).x, 6.0)
+}
+
+test "a drag steers from the strip that the map is in, too" {
+  set_time_limit(120s)
+  tab = start_on_phone()
+  tab.resize(667, 375)
+  tab.finger_down(css(".touchpad"), 580.0, 40.0)
+  tab.finger_move(css(".touchpad"), 640.0, 40.0)
+  wait(500ms)
+  expect cart_place(tab).x > 200.0
 }
