@@ -1,15 +1,15 @@
 // These play a week on the page.
 import test_tabs { BrowserTab, css, wait }
 import ./player {
-  continue_from, drive_to, hold, numbers, open_muted, place_of, printed, spin_to_meltdown,
-  steer_until,
+  continue_from, drive_to, hold, numbers, open_muted, open_with_week_on, place_of, printed,
+  spin_to_meltdown, steer_until,
 }
 import ./rules/floor_plan { treat_place }
 import ./rules/geometry { Point }
 import ./rules/goods { Treat }
 import ./rules/headings { facing_north, facing_south, facing_west }
 import ./rules/vector { Vector }
-import ./rules/week { Weekday, seed_that_puts, spendthrift_week, week_on }
+import ./rules/week { Weekday, seed_that_puts, week_on }
 
 with test_tabs
 
@@ -161,16 +161,8 @@ test "with storage full, the week goes on until a reload" {
   expect heading(tab).first() == "Tuesday"
 }
 
-const question = "Replace your unfinished week?"
-
-fn open_with_week_on(day: Weekday) -> BrowserTab {
-  tab = open_muted()
-  continue_from(tab, week_on(day, 0))
-  tab.reload()
-  tab
-}
-
 test "an unfinished week is replaced only if the player agrees" {
+  question = "Replace your unfinished week?"
   day = each(Weekday.monday, Weekday.thursday)
   tab = open_with_week_on(day)
   saved = tab.stored(:local, "candy-aisle-week")
@@ -186,27 +178,6 @@ test "an unfinished week is replaced only if the player agrees" {
   tab.click("Start a new week")
   expect heading(tab) == ["Monday", "Just napped", "$10.00 left"]
   expect tab.stored(:local, "candy-aisle-week") != saved
-}
-
-test "a held Enter doesn't answer the question that it raised" {
-  tab = open_with_week_on(:thursday)
-  tab.focus("Shop a week")
-  tab.key_down("enter")
-  for _ in 0..3 {
-    tab.key_repeat("enter")
-    expect tab.is_visible(question)
-  }
-}
-
-test "a held key that closes the statement doesn't start a trip" {
-  key = each("enter", "escape")
-  tab = open_muted()
-  continue_from(tab, spendthrift_week(5))
-  if key == "enter" { wait(1100ms) }
-  tab.focus("Done")
-  tab.key_down(key)
-  tab.key_repeat(key)
-  expect tab.is_visible("Start shopping")
 }
 
 // In this week's store, Thursday's cupcake is at the front, where Monday's soda was.

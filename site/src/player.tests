@@ -6,7 +6,7 @@ import ./rules/geometry { Point }
 import ./rules/goods { Grocery }
 import ./rules/headings { facing_east }
 import ./rules/vector { Vector }
-import ./rules/week { Week }
+import ./rules/week { Week, Weekday, week_on }
 
 pub fn start_trip(mood: Str = "Just napped", frames_per_second: Int = 60) -> BrowserTab {
   tab = open_muted(frames_per_second: frames_per_second)
@@ -26,6 +26,14 @@ pub fn open_muted(frames_per_second: Int = 10) -> BrowserTab {
 pub fn continue_from(tab: BrowserTab, week: Week) {
   tab.store(:local, "candy-aisle-week", json.encode(week))
   tab.click("Continue")
+}
+
+// This stops at the welcome screen, with the week saved.
+pub fn open_with_week_on(day: Weekday) -> BrowserTab {
+  tab = open_muted()
+  continue_from(tab, week_on(day, 0))
+  tab.reload()
+  tab
 }
 
 pub fn spin_until(tab: BrowserTab, is_done: fn() -> Bool) {

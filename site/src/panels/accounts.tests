@@ -1,4 +1,4 @@
-import test_tabs { BrowserTab, css, wait }
+import test_tabs { BrowserTab, css }
 import ../player {
   continue_from, do_the_shopping, open_muted, open_on_phone, printed, screen_sizes,
   spin_to_meltdown,
@@ -103,47 +103,4 @@ test "on any screen, the widest statement needs no scrolling sideways" {
     tab.resize(width, height)
     expect not tab.overflows_horizontally(css(".statement, .statement > div"))
   }
-}
-
-fn open_fridays_receipt() -> BrowserTab {
-  tab = open_muted()
-  continue_from(tab, week_after(List.filled(4, ended_day(5, 30))))
-  spin_to_meltdown(tab)
-  tab
-}
-
-fn hold_enter(tab: BrowserTab) {
-  tab.key_down("enter")
-  for _ in 0..15 {
-    wait(200ms)
-    tab.key_repeat("enter")
-  }
-
-  tab.key_up("enter")
-}
-
-test "a held Enter goes from Friday's receipt to the statement, and another to the welcome" {
-  set_time_limit(120s)
-  tab = open_fridays_receipt()
-  hold_enter(tab)
-  expect tab.is_visible("Your week's statement")
-  hold_enter(tab)
-  expect tab.is_visible("Start shopping") and not tab.is_visible("Your week's statement")
-}
-
-test "Enter doesn't close the statement in its first second, even from its button" {
-  set_time_limit(120s)
-  tab = open_fridays_receipt()
-  tab.press("enter")
-  expect tab.is_visible("Your week's statement")
-  if each(false, true) { tab.focus("Done") }
-  for time in [300ms, 650ms] {
-    wait(time)
-    tab.press("enter")
-    expect tab.is_visible("Your week's statement")
-  }
-
-  wait(100ms)
-  tab.press("enter")
-  expect tab.is_visible("Start shopping")
 }

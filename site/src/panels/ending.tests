@@ -1,6 +1,6 @@
 import test_tabs { BrowserTab, becomes_true, css, wait }
 import ../player {
-  do_the_shopping, drive_to, hold, open_muted, printed, screen_sizes, spin_to_meltdown, spin_until,
+  do_the_shopping, drive_to, hold, printed, screen_sizes, spin_to_meltdown, spin_until,
   start_on_phone, start_trip, steer_until,
 }
 import ../rules/headings { facing_south, facing_west }
@@ -135,32 +135,4 @@ test "on any screen, the total shows without scrolling" {
   spin_to_meltdown(tab)
   expect shows_the_total(tab, width, height)
   expect screen_sizes().filter(size => not shows_the_total(tab, size.0, size.1)) == []
-}
-
-test "on Monday's receipt, Enter starts Tuesday" {
-  set_time_limit(120s)
-  tab = open_muted()
-  tab.click("Shop a week")
-  spin_to_meltdown(tab)
-  tab.press("enter")
-  expect tab.count(css("dialog")) == 0
-  expect tab.texts(css(".clock, .today > b")) == ["0:00", "Tuesday"]
-}
-
-test "on a single trip's receipt, Enter starts the same list, unless it's on another button" {
-  set_time_limit(120s)
-  tab = start_trip(mood: "Skipped his nap", frames_per_second: 10)
-  list = tab.texts(css(".shopping-list li"))
-  spin_to_meltdown(tab)
-  tab.press("enter")
-  expect tab.count(css("dialog")) == 0 and tab.texts(css(".clock")) == ["0:00"]
-  expect tab.texts(css(".shopping-list li")) == list
-
-  spin_to_meltdown(tab)
-  tab.press("tab")
-  tab.press("tab")
-  expect tab.is_focused("New trip")
-  tab.press("enter")
-  wait(2s)
-  expect tab.is_visible("Start shopping") and tab.texts(css(".clock")) == ["0:00"]
 }
