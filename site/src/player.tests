@@ -1,6 +1,6 @@
 // Helpers that play the game as a person does: by the keys, and by what's drawn.
 import json
-import test_tabs { BoundingBox, BrowserTab, becomes_true, css, open_blank_tab, open_tab, wait }
+import test_tabs { BrowserTab, becomes_true, css, open_blank_tab, open_tab, wait }
 import ./rules/autopilot { route }
 import ./rules/geometry { Point }
 import ./rules/goods { Grocery }
@@ -66,15 +66,6 @@ pub fn start_on_phone() -> BrowserTab {
   tab = open_on_phone()
   tab.tap("Start shopping")
   tab
-}
-
-// Phones and tablets, each held both ways, with sizes on both sides of the style sheets' breaks.
-pub fn screen_sizes() -> List<(Int, Int)> {
-  upright: List<(Int, Int)> = [
-    (320, 568), (360, 620), (375, 667), (390, 780), (430, 932), (621, 900), (768, 1040),
-    (800, 1041), (1041, 1366),
-  ]
-  upright + upright.map(it => (it.1, it.0))
 }
 
 // Puts a finger on the store, moves it this far, and leaves it there.
@@ -156,9 +147,4 @@ pub fn do_the_shopping(tab: BrowserTab) {
 
   expect tab.is_visible("That's everything. To the checkout!") and tab.is_visible("Pay here")
   wait(3s)
-}
-
-pub fn is_inside(inner: BoundingBox, outer: BoundingBox) -> Bool {
-  outer.x <= inner.x <= outer.x + outer.width - inner.width
-    and outer.y <= inner.y <= outer.y + outer.height - inner.height
 }

@@ -1,6 +1,7 @@
 import test_tabs { BrowserTab, css, wait }
+import ./measure { expect_after_each_resize, is_inside, screen_sizes }
 import ./player {
-  cart_degrees, cart_place, continue_from, drag, hold, open_on_phone, screen_sizes, start_on_phone,
+  cart_degrees, cart_place, continue_from, drag, hold, open_on_phone, start_on_phone,
 }
 import ./rules/floor_plan
 import ./rules/geometry { Point }
@@ -84,11 +85,9 @@ test "on a phone that's held sideways, the spin buttons don't cover the cart at 
   expect not tab.bounding_boxes(css(".spinners button")).any(it => it.overlaps(cart))
 }
 
-fn shows_the_toddler(tab: BrowserTab, width: Int, height: Int) -> Bool {
-  tab.resize(width, height)
+fn shows_the_toddler(tab: BrowserTab) -> Bool {
   (head, stage) = (tab.bounding_box(css(".family .head")), tab.bounding_box(css(".stage")))
-  stage.x <= head.x <= stage.x + stage.width - head.width
-    and stage.y <= head.y <= stage.y + stage.height - head.height
+  is_inside(head, stage)
     and not tab.bounding_boxes(css(".spinners button, .minimap")).any(it => it.overlaps(head))
 }
 
@@ -113,7 +112,6 @@ test "on any screen, the toddler is in sight and uncovered all the way round the
     hold(tab, key, time)
     wait(2s)
     expect cart_place(tab).rounded().is_within(40, Point { x, y })
-    expect screen_sizes().filter(((width, height)) => not shows_the_toddler(tab, width, height))
-      == []
+    expect_after_each_resize(tab, screen_sizes(), () => shows_the_toddler(tab))
   }
 }

@@ -1,7 +1,7 @@
 import test_tabs { BrowserTab, css }
+import ../measure { screen_sizes }
 import ../player {
-  continue_from, do_the_shopping, open_muted, open_on_phone, printed, screen_sizes,
-  spin_to_meltdown,
+  continue_from, do_the_shopping, open_muted, open_on_phone, printed, spin_to_meltdown,
 }
 import ../rules/week { ended_day, overspent_friday, spendthrift_week, week_after }
 

@@ -1,12 +1,13 @@
 import test_tabs { BrowserTab, css, wait }
+import ../measure { expect_after_each_resize, is_dashboard_whole, screen_sizes }
 import ../player {
-  continue_from, drive_to, hold, is_inside, open_muted, open_on_phone, screen_sizes,
-  spin_to_meltdown, start_on_phone, start_trip, steer_until,
+  continue_from, drive_to, hold, open_muted, open_on_phone, spin_to_meltdown, start_on_phone,
+  start_trip, steer_until,
 }
-import ../rules/goods { Treat }
-import ../rules/headings { facing_north, facing_south, facing_west }
+import ../rules/headings { facing_south, facing_west }
 import ../rules/vector { Vector }
 import ../rules/week { overspent_friday, spendthrift_week, week_on }
+import ./cravings { expect_whole_cravings, pictured }
 
 with test_tabs
 
@@ -50,15 +51,6 @@ test "on a small phone that's held sideways, the fuss meter's figure isn't cut o
   expect tab.texts(css(".fuss")) == ["Fuss 10%"] and not tab.overflows_horizontally(css(".fuss"))
 }
 
-fn fits(tab: BrowserTab, width: Int, height: Int) -> Bool {
-  tab.resize(width, height)
-  boxes = tab.bounding_boxes(
-    css(".dashboard :is(.face, .fuss, .cravings, ul, .clock, button, .today > *)")
-  )
-  boxes.all(box => boxes.count(other => other.overlaps(box)) == 1)
-    and not tab.overflows_horizontally(css(".dashboard, .fuss, .cravings, .shopping-list, .today"))
-}
-
 test "on any screen, nothing on the dashboard is cut off or covers anything else" {
   set_time_limit(120s)
   tab = start_on_phone()
@@ -68,7 +60,7 @@ test "on any screen, nothing on the dashboard is cut off or covers anything else
   wait(1s)
   spin_to_meltdown(tab)
   expect tab.texts(css(".fuss, .cravings")) == ["Fuss 100%", "No cravings"]
-  expect screen_sizes().filter(((width, height)) => not fits(tab, width, height)) == []
+  expect_after_each_resize(tab, screen_sizes(), () => is_dashboard_whole(tab))
 }
 
 test "on any screen, the day, the sale and the treat money fit on the dashboard too" {
@@ -77,10 +69,11 @@ test "on any screen, the day, the sale and the treat money fit on the dashboard 
   continue_from(tab, spendthrift_week(4))
   expect tab.texts(css(".today b")) == ["Friday", "$195.20 overspent"]
     and tab.is_visible("Treats 40% off")
-  expect screen_sizes().filter(((width, height)) => not fits(tab, width, height)) == []
+  expect_after_each_resize(tab, screen_sizes(), () => is_dashboard_whole(tab))
 
   // This is the narrowest screen that has them all on one line.
-  expect fits(tab, 441, 800)
+  tab.resize(441, 800)
+  expect is_dashboard_whole(tab)
 }
 
 test "on the narrowest phone, Friday's dashboard shows the day, the sale and the overspending" {
@@ -92,98 +85,8 @@ test "on the narrowest phone, Friday's dashboard shows the day, the sale and the
     expect tab.is_visible(text)
   }
 
-  expect fits(tab, 320, 568)
+  expect is_dashboard_whole(tab)
   expect tab.bounding_boxes(css(".today > *")).all(it => 0.0 <= it.x <= 320.0 - it.width)
-}
-
-// These are the names that a screen reader gets, in order.
-fn cravings(tab: BrowserTab) -> List<Text> { tab.texts(css(".cravings .craving .sr-only")) }
-
-fn pictured(tab: BrowserTab) -> List<Text> {
-  cravings(tab).filter(name => tab.is_visible(css(".cravings [data-item='{name}']")))
-}
-
-test "of five cravings, a small phone pictures the strongest and counts the rest" {
-  set_time_limit(240s)
-  tab = open_on_phone()
-  tab.set_frame_rate(20)
-
-  // On this Tuesday, the ice cream, the toffee and the cupcake are in a row north of the door.
-  continue_from(tab, week_on(:tuesday, 27773, cravings: [:dinosaur, :duck]))
-  for (x, heading, name) in [
-    (120.0, 40.0.to_radians(), "Ice cream"),
-    (230.0, facing_north, "Toffee"),
-    (434.0, 110.0.to_radians(), "Cupcake"),
-  ] {
-    steer_until(tab, Vector { x, y: 700.0 }, heading, () => cravings(tab)[0] == name)
-  }
-
-  names: List<Text> = ["Cupcake", "Toffee", "Ice cream", "Dinosaur", "Rubber duck"]
-  for (width, height, shown, count) in [
-    (320, 568, 2, "+3"), (375, 667, 3, "+2"), (1280, 720, 5, ""),
-  ] {
-    tab.resize(width, height)
-    expect cravings(tab) == names and pictured(tab) == names[..shown]
-    expect tab.texts(css(".cravings .more")).join("") == count and fits(tab, width, height)
-  }
-}
-
-fn expect_whole_cravings(tab: BrowserTab, count: Int) {
-  row = tab.bounding_box(css(".cravings"))
-  pictures = tab.bounding_boxes(css(".cravings .item-icon"))
-  rest = count - pictures.size
-  expect pictures.size >= min(count, 2) and pictures.all(it => it.width >= 28.0)
-  expect tab.texts(css(".cravings .more")) == if rest == 0 { [] } else { ["+{rest}"] }
-
-  things = if rest == 0 { pictures } else { pictures + [tab.bounding_box(css(".cravings .more"))] }
-  expect things.all(it => is_inside(it, row))
-  for i in 1..things.size { expect things[i - 1].x + things[i - 1].width <= things[i].x }
-
-  // There was no room for another picture, whether beside the count or in its place.
-  last = things[things.size - 1]
-  expect rest == 0 or (rest >= 2 and row.x + row.width - (last.x + last.width) < 30.0)
-}
-
-// He craves everything in the store by the end of this. Each leg has the keys to hold, for how many
-// tenths of a second, and for how many more he's left to stare.
-const grand_tour: List<(Text, Int, Int)> = [
-  ("up right", 2, 0), ("up", 2, 0), ("right", 6, 10), ("right", 16, 9), ("right", 19, 9),
-  ("right", 8, 0), ("q", 8, 0), ("up", 20, 10), ("left", 8, 0), ("e", 4, 10), ("e", 4, 12),
-  ("left", 9, 10), ("down", 3, 8), ("up", 3, 8), ("left", 8, 10), ("left", 9, 12), ("e", 4, 12),
-]
-
-test "however many cravings he has, as many as fit are whole, and the store stays put" {
-  set_time_limit(480s)
-  tab = start_on_phone()
-  stages = [(320, 568), (430, 932), (568, 320), (1280, 720)].map(((width, height)) => {
-    tab.resize(width, height)
-    (width, height, tab.bounding_box(css(".stage")))
-  })
-
-  var count = 0
-  for (keys, held, staring) in grand_tour {
-    for key in keys.split(' ') { tab.key_down(key) }
-    wait(100ms * held)
-    for key in keys.split(' ') { tab.key_up(key) }
-    wait(100ms * staring)
-    if cravings(tab).size == count { continue }
-
-    count = cravings(tab).size
-    for (width, height, stage) in stages {
-      expect fits(tab, width, height) and tab.bounding_box(css(".stage")) == stage
-      expect_whole_cravings(tab, count)
-    }
-  }
-
-  // On the wide screens, each has room for one more picture than the last.
-  for (width, height) in screen_sizes() + List.filled_by(12, i => (1100 + 60 * i, 720)) {
-    expect fits(tab, width, height)
-    expect_whole_cravings(tab, 14)
-    expect cravings(tab).sorted() == Treat.all.map(it => "{it.label}").sorted()
-  }
-
-  tab.resize(1920, 1080)
-  expect pictured(tab).size == 14
 }
 
 // test/larger_text.sh runs the tests whose titles begin like this one's with larger text too.
@@ -193,7 +96,8 @@ test "at any text size, a phone's dashboard is whole on a Friday with two waking
   continue_from(tab, overspent_friday(cravings: [:cupcake, :toffee]))
   expect tab.texts(css(".today b")) == ["Friday", "$7.77 overspent"]
   for (width, height) in [(375, 667), (320, 568)] {
-    expect fits(tab, width, height) and pictured(tab) == ["Cupcake", "Toffee"]
+    tab.resize(width, height)
+    expect is_dashboard_whole(tab) and pictured(tab) == ["Cupcake", "Toffee"]
     expect_whole_cravings(tab, 2)
   }
 }
@@ -222,10 +126,9 @@ test "at any text size, on any screen, everything on the fullest dashboard is wh
     (374, 667), (441, 800), (620, 900), (761, 900), (480, 320), (660, 360), (661, 360), (1280, 720),
   ]
   for (width, height) in sizes {
-    expect fits(tab, width, height)
+    tab.resize(width, height)
+    expect is_dashboard_whole(tab)
     expect_whole_cravings(tab, 2)
-    boxes = tab.bounding_boxes(css(".minimap, .dashboard :is(ul, button, .today > *), .spinners"))
-    expect boxes.all(box => boxes.count(other => other.overlaps(box)) == 1)
     expect smallest_side(tab, ".shopping-list svg") >= 24.0
     expect smallest_side(tab, ".dashboard button") >= smallest_button
     expect not tab.overflows_horizontally(css("html, .shopping-list li"))

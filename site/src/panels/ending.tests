@@ -1,7 +1,8 @@
-import test_tabs { BrowserTab, becomes_true, css, wait }
+import test_tabs { becomes_true, css, wait }
+import ../measure { screen_sizes }
 import ../player {
-  do_the_shopping, drive_to, hold, printed, screen_sizes, spin_to_meltdown, spin_until,
-  start_on_phone, start_trip, steer_until,
+  do_the_shopping, drive_to, hold, printed, spin_to_meltdown, spin_until, start_on_phone,
+  start_trip, steer_until,
 }
 import ../rules/headings { facing_south, facing_west }
 import ../rules/vector { Vector }
@@ -119,20 +120,17 @@ test "a record is saved for the mood that was played, and leaves the others alon
     == ["Just napped ★★★★★ 0:10", "Before lunch {best}", "Skipped his nap"]
 }
 
-fn shows_the_total(tab: BrowserTab, width: Int, height: Int) -> Bool {
-  tab.resize(width, height)
-  total = tab.bounding_box(css(".total"))
-  total.height > 0.0 and 0.0 <= total.y <= F64(height) - total.height
-}
-
 test "on any screen, the total shows without scrolling" {
   set_time_limit(120s)
   tab = start_on_phone()
 
   // A dialog may scroll as it opens, so this opens it on the smallest screen, held each way.
-  (width, height) = each((320, 568), (568, 320))
-  tab.resize(width, height)
+  smallest = each((320, 568), (568, 320))
+  tab.resize(smallest.0, smallest.1)
   spin_to_meltdown(tab)
-  expect shows_the_total(tab, width, height)
-  expect screen_sizes().filter(size => not shows_the_total(tab, size.0, size.1)) == []
+  for (width, height) in [smallest] + screen_sizes() {
+    tab.resize(width, height)
+    total = tab.bounding_box(css(".total"))
+    expect total.height > 0.0 and 0.0 <= total.y <= F64(height) - total.height
+  }
 }

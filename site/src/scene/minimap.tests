@@ -1,7 +1,8 @@
 import test_tabs { BoundingBox, BrowserTab, becomes_true, css, wait }
+import ../measure { dashboard_parts, is_inside, screen_sizes }
 import ../player {
-  cart_place, continue_from, drag, drive_to, hold, is_inside, numbers, open_muted, open_on_phone,
-  places_of, screen_sizes, start_on_phone, steer_until,
+  cart_place, continue_from, drag, drive_to, hold, numbers, open_muted, open_on_phone, places_of,
+  start_on_phone, steer_until,
 }
 import ../rules/floor_plan
 import ../rules/geometry { Point }
@@ -84,13 +85,11 @@ test "on the narrowest phone, the bread can be seen as it's picked from either s
 // Whatever can be seen of the store is in its window, so a map that's clear of that hides nothing.
 fn has_a_place_of_its_own(tab: BrowserTab, width: Int, height: Int) -> Bool {
   map = tab.bounding_box(css(".minimap"))
-  others = tab.bounding_boxes(
-    css(".stage, button, .dashboard :is(.face, .fuss, .cravings, ul, .clock, .today > *)")
-  )
+  everything = tab.bounding_boxes(css("{dashboard_parts}, .stage, button"))
   map.width >= 140.0
     and map.height >= 80.0
     and is_inside(map, BoundingBox { x: 0.0, y: 0.0, width: F64(width), height: F64(height) })
-    and not others.any(it => it.overlaps(map))
+    and everything.filter(it => it.overlaps(map)) == [map]
 }
 
 test "every small screen has a whole map, which covers no part of the store and never moves" {
