@@ -2,7 +2,7 @@
 # A page test can't set the browser's default text size. So this runs the tests that are about it
 # again, in a Chromium that has that setting at each of the sizes given, or else at 20 and 24.
 set -eu
-tests=site/src/panels/dashboard.tests
+tests=site/src/layout.tests
 chromium=${CHROME:-${CHROME_PATH:-$(command -v chromium)}}
 folder=$(mktemp -d)
 trap 'rm -r "$folder"' EXIT
@@ -24,7 +24,7 @@ END
   echo "With a default text size of $1:"
   stet test $tests --only "at any text size"
 
-  # If this one still passes, the setting didn't reach the page, and the others showed nothing.
+  # If this one still passes, the setting didn't reach the page, and the other showed nothing.
   if ! stet test $tests --only "at the usual text size" 2>&1 | grep -q "1 failed"; then
     echo "The dashboard's text didn't grow."
     exit 1
