@@ -1,5 +1,5 @@
 import test_tabs { wait }
-import ./player { cart_degrees, cart_place, hold, numbers, start_trip }
+import ./player { cart_degrees, cart_place, hold, start_trip }
 
 with test_tabs
 
@@ -35,13 +35,6 @@ test "letting go of one of two keys for the same direction keeps pushing" {
   hold(tab, "up", 50ms)
   wait(1s)
   expect cart_place(tab).y < 650.0
-}
-
-test "the beam starts at the seat and points out of the back" {
-  tab = start_trip()
-  points = numbers(tab, ".beam", "points")
-  expect points[..2] == [170.0, 790.0]
-  for point in points[2..].chunks(2) { expect point[1] > 1000.0 }
 }
 
 test "a browser's shortcut doesn't steer" {

@@ -3,8 +3,8 @@ import json
 import test_tabs { BrowserTab, becomes_true, css, open_blank_tab, open_tab, wait }
 import ./rules/autopilot { route }
 import ./rules/geometry { Point }
-import ./rules/goods { Grocery }
-import ./rules/headings { facing_east }
+import ./rules/goods { Grocery, Treat }
+import ./rules/headings { facing_east, facing_south, facing_west }
 import ./rules/vector { Vector }
 import ./rules/week { Week, Weekday, week_on }
 
@@ -51,6 +51,11 @@ pub fn spin_to_meltdown(tab: BrowserTab) {
 
 pub fn printed(tab: BrowserTab, part: Str) -> List<Text> {
   tab.texts(css("[aria-label='{part}'] li"))
+}
+
+// The dashboard's day, mood, sale and treat money. A single trip has none of them.
+pub fn day_line(tab: BrowserTab) -> List<Text> {
+  tab.texts(css(".today > :not(:last-child), .money"))
 }
 
 pub fn open_on_phone() -> BrowserTab {
@@ -100,6 +105,15 @@ pub fn places_of(tab: BrowserTab, selector: Str) -> List<Point> {
   )
 }
 
+pub fn spots(tab: BrowserTab) -> List<Point> {
+  Treat.all.map(it => place_of(tab, ".treat[data-name='{it.label}']").rounded())
+}
+
+// This is all that sets one day apart from another.
+pub fn setting(tab: BrowserTab) -> (List<Text>, List<Point>) {
+  (day_line(tab) + tab.texts(css(".shopping-list li, .craving")), spots(tab))
+}
+
 pub fn cart_place(tab: BrowserTab) -> Vector { place_of(tab, ".family") }
 pub fn cart_degrees(tab: BrowserTab) -> F64 { numbers(tab, ".family", "transform")[2] }
 
@@ -132,6 +146,14 @@ fn key_for(error: F64, less: Str, more: Str) -> List<Text> {
 pub fn drive_to(tab: BrowserTab, x: F64, y: F64, heading: F64) {
   goal = Vector { x, y }
   steer_until(tab, goal, heading, () => (cart_place(tab) - goal).length() < 15.0)
+}
+
+// Lets him grab a treat that stands along the front of the store.
+pub fn grab_at_the_front(tab: BrowserTab, x: F64, label: Str) {
+  drive_to(tab, x, 700.0, facing_west)
+  steer_until(tab, Vector { x, y: 770.0 }, facing_south, () => {
+    tab.count(css(".basket [data-item={label}]")) == 1
+  })
 }
 
 // Fetches everything on the list and pays, with the toddler facing east all the way.

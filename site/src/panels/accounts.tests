@@ -1,21 +1,14 @@
 import test_tabs { BrowserTab, css }
 import ../measure { screen_sizes }
 import ../player {
-  continue_from, do_the_shopping, open_muted, open_on_phone, printed, spin_to_meltdown,
+  continue_from, do_the_shopping, drive_to, grab_at_the_front, open_muted, open_on_phone, printed,
+  spin_to_meltdown,
 }
-import ../rules/week { ended_day, overspent_friday, spendthrift_week, week_after }
+import ../rules/headings { facing_south }
+import ../rules/week { Weekday, ended_day, overspent_friday, spendthrift_week, week_after }
+import ../saves { old_records, open_with_records }
 
 with test_tabs
-
-const old_records = `{"bests":[{"mood":"hungry","stars":2,"ticks":3900}]}`
-const best_so_far = `{"score":{"stars":18,"seconds":190}}`
-
-fn open_with_records(frames_per_second: Int) -> BrowserTab {
-  tab = open_muted(frames_per_second: frames_per_second)
-  tab.store(:local, "candy-aisle-records", old_records)
-  tab.store(:local, "candy-aisle-best-week", best_so_far)
-  tab
-}
 
 fn table_rows(tab: BrowserTab) -> List<Text> {
   tab.texts(css(".statement :is(th, td)")).chunks(5).map(it => it.join(" | "))
@@ -72,29 +65,6 @@ test "a paid Friday is on the statement as on its receipt, and sets only the wee
   expect tab.stored(:local, "candy-aisle-records") == old_records
 }
 
-test "a damaged week costs no record, and a new one can be started" {
-  tab = open_with_records(10)
-  tab.store(
-    :local,
-    "candy-aisle-week",
-    each(
-      `{"seed":1,"da`,
-      `{"seed":1,"days":[{"basket":[],"stars":6,"ticks":1}],"memories":[]}`,
-      `{"seed":1,"days":[{"basket":[],"stars":1,"ticks":-1}],"memories":[]}`,
-      `{"seed":1,"days":[],"memories":[{"treat":"duck","at":{"x":1,"y":1},"ticks_seen":42}]}`,
-      `{"seed":1,"memories":[],"days":[`
-        + List.filled(6, `{"basket":[],"stars":1,"ticks":1}`).join(",")
-        + "]}",
-    ),
-  )
-  tab.reload()
-  expect not tab.is_visible("Continue")
-  tab.click("Shop a week")
-  expect tab.texts(css(".today b")) == ["Monday", "$10.00 left"]
-  tab.reload()
-  expect tab.texts(css(".best, .best-week")) == ["★★ 1:05", "Best week: 18 stars in 3:10"]
-}
-
 test "on any screen, the widest statement needs no scrolling sideways" {
   set_time_limit(120s)
   tab = open_on_phone()
@@ -103,4 +73,31 @@ test "on any screen, the widest statement needs no scrolling sideways" {
     tab.resize(width, height)
     expect not tab.overflows_horizontally(css(".statement, .statement > div"))
   }
+}
+
+test "a whole week's statement matches its five receipts, with a reload before and after each" {
+  set_time_limit(480s)
+  tab = open_muted(frames_per_second: 20)
+  tab.click("Shop a week")
+  var expected = List<Text>()
+  for day in Weekday.all {
+    tab.reload()
+    tab.click("Continue")
+    if day == :monday {
+      grab_at_the_front(tab, 410.0, "Balloon")
+      drive_to(tab, 130.0, 760.0, facing_south)
+    }
+
+    // The cart holds no groceries, so the total is all treats and tax.
+    spin_to_meltdown(tab)
+    time = printed(tab, "Driving")[0].replace("Time in store ", "")
+    total = printed(tab, "Sums")[2].replace("Total ", "")
+    expected += [day.label, "0", time, total, total]
+    tab.reload()
+    tab.click("Continue")
+  }
+
+  cells = tab.texts(css(".statement td"))
+  expect cells.size == 30 and cells[..25] == expected and cells[28..] == ["$5.39", "$5.39"]
+  expect tab.texts(css(".total, .best-week")) == ["Treat money: $4.61 left"]
 }

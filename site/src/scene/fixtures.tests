@@ -49,3 +49,9 @@ test "no spot that a treat can move to is near enough to a sign for it to be cov
     ) == []
   }
 }
+
+test "the store has a sign on every shelf" with test_tabs {
+  tab = open_tab("/")
+  expect tab.count(css(".shelf-sign")) == 12
+  expect tab.count(css(".shelf-sign", text: "Candy")) == 2
+}

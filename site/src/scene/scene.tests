@@ -87,3 +87,10 @@ test "his arm goes to a ghost, and he says so when he comes up empty" {
   expect tab.texts(css(".speech, .cravings")) == ["No cravings", "Bloon all gone!"]
   expect tab.count(css(".ghost-treat, .memory, .arm, .basket *")) == 0
 }
+
+test "the beam starts at the seat and points out of the back" {
+  tab = start_trip()
+  points = numbers(tab, ".beam", "points")
+  expect points[..2] == [170.0, 790.0]
+  for point in points[2..].chunks(2) { expect point[1] > 1000.0 }
+}
