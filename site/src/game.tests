@@ -1,8 +1,8 @@
 // These go from screen to screen, on a single trip and through a week.
 import test_tabs { css, open_tab, wait }
 import ./player {
-  cart_place, continue_from, day_line, drive_to, grab_at_the_front, hold, open_muted,
-  open_with_week_on, printed, setting, spin_to_meltdown, spots, start_trip,
+  cart_degrees, cart_place, continue_from, day_line, drive_to, grab_at_the_front, hold, open_muted,
+  open_with_week_on, printed, setting, spin_to_meltdown, spin_until, spots, start_trip,
 }
 import ./rules/floor_plan { treat_place }
 import ./rules/goods { Treat }
@@ -135,4 +135,79 @@ test "an unfinished week is replaced only if the player agrees" {
   tab.click("Start a new week")
   expect day_line(tab) == ["Monday", "Just napped", "$10.00 left"]
   expect tab.stored(:local, "candy-aisle-week") != saved
+}
+
+test "a week leaves the chosen mood alone, and Escape on the welcome starts a single trip in it" {
+  tab = open_muted()
+  tab.click("Skipped his nap")
+  tab.click("Shop a week")
+  expect day_line(tab) == ["Monday", "Just napped", "$10.00 left"]
+  tab.click("Pause")
+  tab.click("Abandon the cart")
+  expect tab.texts(css(".moods [aria-pressed=true]")) == ["Skipped his nap"]
+
+  tab.press("escape")
+  expect tab.count(css("dialog")) == 0 and day_line(tab) == []
+  wait(10_500ms)
+  expect tab.texts(css(".fuss, .clock")) == ["Fuss 14%", "0:10"]
+}
+
+test "neither a pause nor keys that cancel out start a day's clock" {
+  tab = open_muted(frames_per_second: 20)
+  tab.click("Shop a week")
+  door = cart_place(tab)
+  tab.click("Pause")
+  tab.click("Keep shopping")
+  wait(5s)
+  expect tab.texts(css(".clock, .speech")) == ["0:00", "Steer to start"]
+
+  for key in ["left", "right", "q", "e"] { tab.key_down(key) }
+  wait(3s)
+  expect tab.texts(css(".clock, .speech")) == ["0:00", "Steer to start"]
+
+  tab.key_up("left")
+  wait(600ms)
+  expect cart_place(tab).x > door.x + 40.0 and cart_place(tab).y == door.y
+  expect cart_degrees(tab) == -90.0 and not tab.is_visible("Steer to start")
+}
+
+test "his scream can't be paused, and the receipt waits for it" {
+  set_time_limit(120s)
+  tab = start_trip(mood: "Skipped his nap", frames_per_second: 10)
+  spin_until(tab, () => tab.is_visible("WAAAAAH!"))
+  tab.press("p")
+  expect not tab.is_visible("Deep breaths")
+  tab.click("Pause")
+  expect not tab.is_visible("Deep breaths")
+  wait(1500ms)
+  expect tab.count(css("dialog")) == 0
+  wait(500ms)
+  expect tab.count(css(".receipt")) == 1
+}
+
+test "Escape leaves Monday's receipt for the welcome screen, with Tuesday to come" {
+  set_time_limit(120s)
+  tab = open_muted()
+  tab.click("Shop a week")
+  spin_to_meltdown(tab)
+  tab.press("escape")
+  expect tab.is_visible("Start shopping")
+  expect tab.has_text(css(".week-note"), "It's Tuesday in your week.")
+}
+
+test "Escape leaves Friday's receipt with the statement to come, and closes that at once" {
+  set_time_limit(120s)
+  tab = open_muted()
+  continue_from(tab, week_on(:friday, 0))
+  spin_to_meltdown(tab)
+  tab.press("escape")
+  expect tab.is_visible("Start shopping")
+  expect tab.has_text(css(".week-note"), "Your statement is ready.")
+
+  tab.click("Continue")
+  expect tab.is_visible("Your week's statement")
+  wait(300ms)
+  tab.press("escape")
+  expect tab.is_visible("Start shopping") and not tab.is_visible("Your week's statement")
+  expect not tab.is_visible("Continue")
 }

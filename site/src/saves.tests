@@ -1,7 +1,8 @@
 // What lasts through a reload, a second tab, full storage, damage and an update of the game.
 import test_tabs { BrowserTab, css, open_tab, wait }
 import ./player {
-  continue_from, day_line, grab_at_the_front, numbers, open_muted, setting, spin_to_meltdown, spots,
+  continue_from, day_line, grab_at_the_front, numbers, open_muted, open_with_week_on, setting,
+  spin_to_meltdown, spots,
 }
 import ./rules/week { seed_that_puts, week_on }
 
@@ -141,4 +142,27 @@ test "a Thursday that ended before there was a sale is on the statement as on it
   tab.click("See the statement")
   expect tab.texts(css(".statement tbody tr:nth-child(4) td"))[3..] == ["$2.97", "$2.97"]
   expect tab.texts(css(".total")) == ["Treat money: $1.64 left"]
+}
+
+test "a damaged best week costs neither a record nor the unfinished week" {
+  tab = open_with_week_on(:wednesday)
+  tab.store(:local, "candy-aisle-records", old_records)
+  tab.store(:local, "candy-aisle-best-week", `{"score":{"stars":25,"seconds":190}}`)
+  expect tab.texts(css(".best-week")) == ["Best week: 25 stars in 3:10"]
+
+  tab.store(:local, "candy-aisle-best-week", `{"score":{"stars":26,"seconds":190}}`)
+  tab.reload()
+  expect tab.texts(css(".best, .best-week")) == ["★★ 1:05"]
+  expect tab.has_text(css(".week-note"), "It's Wednesday in your week.")
+}
+
+test "if the week is erased in mid-day, the day doesn't count, and leads to the welcome screen" {
+  set_time_limit(120s)
+  tab = open_muted()
+  continue_from(tab, week_on(:friday, 0))
+  tab.store(:local, "candy-aisle-week", none)
+  spin_to_meltdown(tab)
+  expect tab.is_visible("Your week has moved on in another tab, so this trip doesn't count.")
+  tab.click("Next day")
+  expect tab.is_visible("Start shopping") and not tab.is_visible("Continue")
 }

@@ -27,6 +27,23 @@ test "one thumb slides while the other spins, and each lets go by itself" {
   expect tab.count(css(".joystick")) == 0
 }
 
+test "a second finger on the store neither steers nor ends the first one's drag" {
+  set_time_limit(120s)
+  tab = start_on_phone()
+  drag(tab, 0.0, -60.0)
+  tab.finger_down(css(".touchpad"), 200.0, 400.0, finger: 2)
+  tab.finger_move(css(".touchpad"), 260.0, 400.0, finger: 2)
+  wait(300ms)
+  expect cart_place(tab).x == 170.0 and cart_place(tab).y < 785.0
+
+  // Coasting alone would take it less than 45 units further.
+  tab.finger_up(finger: 2)
+  y = cart_place(tab).y
+  wait(500ms)
+  expect cart_place(tab).x == 170.0 and cart_place(tab).y < y - 65.0
+  expect tab.count(css(".joystick")) == 1
+}
+
 test "a drag that's interrupted by a pause doesn't keep pushing" {
   set_time_limit(120s)
   tab = start_on_phone()

@@ -9,6 +9,13 @@ import ../rules/vector { Vector }
 
 with test_tabs
 
+test "the verdict goes by the stars" {
+  expect [0, 1, 2, 3, 4, 5].map(stars => "{verdict(stars)}") == [
+    "Meltdown!", "You got out alive", "You got out alive", "A decent outing", "Smooth operator",
+    "He never knew",
+  ]
+}
+
 test "a whole trip ends in a receipt for what's in the cart, and a saved record" {
   set_time_limit(480s)
   tab = start_trip(frames_per_second: 20)
