@@ -1,8 +1,10 @@
 // These check that the layout has room for the dashboard, whatever it shows.
 import test_tabs { BrowserTab, css, wait }
-import ./measure { dashboard_parts, is_dashboard_whole, screen_sizes }
+import ./measure { dashboard_parts, is_dashboard_whole, is_inside, screen_sizes }
 import ./panels/cravings { expect_whole_cravings, pictured }
-import ./player { continue_from, hold, open_muted, open_on_phone, spin_to_meltdown }
+import ./player { cart_place, continue_from, hold, open_muted, open_on_phone, spin_to_meltdown }
+import ./rules/autopilot { route }
+import ./rules/goods { Grocery }
 import ./rules/week { overspent_friday, spendthrift_week, week_on }
 
 with test_tabs
@@ -101,7 +103,46 @@ test "at any text size, on any screen, everything on the fullest dashboard is wh
   expect_room_for(load, is_touch)
 }
 
-// That script expects this one to fail, since where there's room, the text grows.
+// Counting its coasting, the cart goes 263 units for each second that a key is held.
+fn slide_by(tab: BrowserTab, distance: F64, less: Str, more: Str) {
+  tenths = (distance.abs() / 26.3).round().to_int_clamped(0, 100)
+  if tenths > 0 {
+    hold(tab, if distance < 0.0 { less } else { more }, 100ms * tenths)
+  }
+}
+
+// A test that measures runs in Chromium, where `do_the_shopping` would take five minutes. This
+// looks at the page only once for each stop, and leaves out the last, which is the till.
+fn fetch_everything(tab: BrowserTab) {
+  names = tab.texts(css(".shopping-list li"))
+  stops = route(Grocery.all.filter(it => names.has(it.label)))
+  hold(tab, "e", 400ms)
+  for stop in stops[..stops.size - 1] {
+    gap = stop.at - cart_place(tab)
+    slide_by(tab, gap.x, "left", "right")
+    slide_by(tab, gap.y, "up", "down")
+    wait(1800ms)
+  }
+}
+
+test "the notice that everything is in the cart is whole, within the list's box" {
+  set_time_limit(240s)
+  tab = open_muted()
+
+  // On this Monday it's enough to keep him facing west.
+  continue_from(tab, week_on(:monday, 382))
+  fetch_everything(tab)
+  expect tab.count(css("del")) == 9
+  for (width, height) in [(320, 568), (568, 320), (1280, 720)] {
+    tab.resize(width, height)
+    expect tab.is_visible("That's everything. To the checkout!")
+    words = tab.bounding_box(css(".all-done span"))
+    expect is_inside(words, tab.bounding_box(css(".shopping-list")))
+    expect not tab.overflows_horizontally(css(".all-done"))
+  }
+}
+
+// test/larger_text.sh expects this one to fail, since where there's room, the text grows.
 test "at the usual text size, the dashboard's text is no larger than usual" {
   set_time_limit(120s)
   tab = open_muted()

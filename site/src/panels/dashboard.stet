@@ -93,7 +93,7 @@ view ShoppingList() {
       </li>
     }
     if game.still_needed.is_empty() and not game.trip.is_over() {
-      <li class="all-done" role="alert">"That's everything. To the checkout!"</li>
+      <li class="all-done" role="alert"><span>"That's everything. To the checkout!"</span></li>
     }
   </ul>
 }
