@@ -1,17 +1,15 @@
 // The trip that's being played, and the loop that moves it on.
-import storage
 import ./controls
 import ./rules/cart { Cart, Steering }
 import ./rules/cues { cues_between }
 import ./rules/expression { expression_on }
 import ./rules/receipt { ring_up }
-import ./rules/records { Record, Records, StarCount }
-import ./rules/stars { stars_for }
-import ./rules/statement { BestWeek, Statement }
+import ./rules/statement { Statement }
 import ./rules/temper { Mood }
 import ./rules/ticks { ticks_per_second }
 import ./rules/trip { Trip }
 import ./rules/week { Week, prices_on }
+import ./saves
 import ./sound
 
 const tick_ms = 1000.0 / F64(ticks_per_second)
@@ -29,17 +27,10 @@ pub live still_needed = @trip.still_needed()
 pub live face = expression_on(@trip)
 pub live fuss = @trip.temper.percent()
 
-live saved_records = storage.slot("candy-aisle-records", Records {})
-pub live bests = @saved_records.value
-pub var is_new_best = false
+// What the receipt has to say about how its trip was saved.
+pub type SaveNews = nothing | new_best | not_counted
 
-live saved_best_week = storage.slot("candy-aisle-best-week", BestWeek {})
-pub live best_week = @saved_best_week.value.score
-
-// A week is saved until its statement has been seen. It has a slot of its own, so that damage to it
-// costs no records.
-live saved_week = storage.slot<Week?>("candy-aisle-week", none)
-pub live unfinished_week = @saved_week.value
+pub var save_news = SaveNews.nothing
 
 // This is the week as it was when today's trip began. A single trip has none.
 var morning: Week? = none
@@ -49,8 +40,6 @@ pub live prices = prices_on(@today)
 
 pub live money_left =
   Statement(@morning?.days else []).money_left - ring_up(@trip.basket, @prices).treats_with_tax()
-
-pub var is_uncounted = false
 
 // Frames fall between ticks, so the cart is drawn part of the way from where it last was.
 var previous_cart = @trip.cart
@@ -95,20 +84,20 @@ pub fn start() {
 }
 
 pub fn start_week() {
-  @saved_week.set(Week(new_seed()))
+  saves.replace_week(Week(new_seed()))
   continue_week()
 }
 
 pub fn continue_week() {
-  @saved_week.read_again()
-  week = @saved_week.value else return new_trip()
+  saves.read_week_again()
+  week = saves.unfinished_week else return new_trip()
   if week.todays_trip() is some(fresh) {
     @morning = week
     set_out(fresh)
     resume()
   } else {
     @phase = :statement(Statement(week.days))
-    @saved_week.set(none)
+    saves.erase_week()
   }
 }
 
@@ -133,29 +122,18 @@ task play {
     last_frame = now
   }
 
-  @is_new_best = @morning is none and save_if_best()
-  @is_uncounted = @morning is some(morning) and not save_day(morning, @trip)
+  save_trip()
   @phase = :leaving
 }
 
-fn save_if_best() -> Bool {
-  count = StarCount.of(stars_for(@trip).size) else return false
-  record = Record { mood: @mood, stars: count, ticks: @trip.ticks }
-  @saved_records.change(it => it.offer(record))
-}
-
-// Returns whether the day counted.
-fn save_day(began: Week, ended: Trip) -> Bool {
-  if not @saved_week.change(it => edit it is some(week) and week.end_day(began, ended)) {
-    return false
+fn save_trip() {
+  if @morning is some(morning) {
+    has_counted = saves.end_day(morning, @trip)
+    @save_news = if has_counted { :nothing } else { :not_counted }
+  } else {
+    is_best = saves.offer_record(@trip)
+    @save_news = if is_best { :new_best } else { :nothing }
   }
-
-  if @saved_week.value is some(week) and week.today() is none {
-    statement = Statement(week.days)
-    @saved_best_week.change(it => it.offer(statement))
-  }
-
-  true
 }
 
 // The player gets a moment to see how it ended before the receipt covers the store.

@@ -5,6 +5,7 @@ import ../game
 import ../rules/statement { Figures, Statement, balance }
 import ../rules/ticks { clock, ticks_per_second }
 import ../rules/week { Weekday }
+import ../saves
 import ./modal { Modal }
 
 data Row { day: Text, stars: Int, time: Text, treats: Text, total: Text }
@@ -57,7 +58,7 @@ pub view Accounts(statement: Statement) {
 }
 
 pub view BestWeek() {
-  best = game.best_week else return
+  best = saves.best_week else return
 
   <p class="best-week">
     "Best week: {best.stars} stars in {clock(best.seconds * ticks_per_second)}"

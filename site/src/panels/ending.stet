@@ -3,6 +3,7 @@ import icons { Icon }
 import ../game
 import ../rules/receipt { ring_up }
 import ../rules/stars { Star, stars_for }
+import ../saves
 import ../scene/goods_art { ItemIcon }
 import ./face { Face }
 import ./modal { Modal }
@@ -34,9 +35,12 @@ pub view Ending() {
       <h2>{verdict(@earned.size)}</h2>
       // A phone has no room for the receipt beside this, and it can be longer than the screen.
       <p class="total">"Total ${ring_up(game.trip.basket, game.prices).total}"</p>
-      if game.is_new_best { <p class="new-best">"Your best yet in this mood!"</p> }
-      if game.is_uncounted {
-        <p role="alert">"Your week has moved on in another tab, so this trip doesn't count."</p>
+      match game.save_news {
+        :nothing => {}
+        :new_best => <p class="new-best">"Your best yet in this mood!"</p>
+        :not_counted => {
+          <p role="alert">"Your week has moved on in another tab, so this trip doesn't count."</p>
+        }
       }
       if not game.trip.has_paid {
         <p>"You pay for what you have, and flee. Only a finished trip earns stars."</p>
@@ -59,7 +63,7 @@ pub view Ending() {
         <button class="primary" on.click={carry_on()}>
           if game.today is none {
             "Same list again"
-          } else if game.unfinished_week is some(week) and week.today() is none {
+          } else if saves.unfinished_week is some(week) and week.today() is none {
             "See the statement"
           } else {
             "Next day"

@@ -4,6 +4,7 @@ import ../game
 import ../rules/expression { Expression }
 import ../rules/temper { Mood }
 import ../rules/ticks { clock }
+import ../saves
 import ../scene/displays { burst }
 import ../scene/exhibits { Lobster }
 import ../scene/family { FamilyArt }
@@ -48,7 +49,7 @@ pub view Welcome() {
 action ask_to_start_week() {
   skip if running
 
-  may_start = game.unfinished_week is none
+  may_start = saves.unfinished_week is none
     or await dialog.confirm(
       "Replace your unfinished week?",
       detail: "Its days and its statement will be lost.",
@@ -60,7 +61,7 @@ action ask_to_start_week() {
 }
 
 view WeekNote() {
-  if game.unfinished_week is some(week) {
+  if saves.unfinished_week is some(week) {
     <p class="week-note">
       if week.today() is some(day) {
         "It's {day.label} in your week."
@@ -83,7 +84,7 @@ table mood_face(mood: Mood) -> Expression {
 }
 
 view Best(mood: Mood) {
-  best = game.bests.best(mood) else return
+  best = saves.records.best(mood) else return
 
   <small class="best">" {"★".repeat(best.stars)} {clock(best.ticks)}"</small>
 }
