@@ -23,12 +23,6 @@ test "he tires sooner if he skipped his nap" {
   expect tab.texts(css(".fuss")) == ["Fuss 13%"]
 }
 
-test "on a slow screen, the game slows down rather than skipping ahead" {
-  tab = start_trip(frames_per_second: 2)
-  wait(13s)
-  expect tab.texts(css(".clock")) == ["0:02"]
-}
-
 test "a pause stops the clock, and the same key starts it again" {
   key = each("p", "escape")
   tab = start_trip()

@@ -2,6 +2,7 @@
 import icons { Icon }
 import ./controls { Control, Stick }
 import ./game
+import ./outing
 import ./scene/scene { Scene }
 
 pub view Stage() {
@@ -13,7 +14,7 @@ pub view Stage() {
       on.pointerup={controls.lift(event)}
       on.pointercancel={controls.lift(event)}
     >
-      <div class="stage" class.alarmed={game.trip.temper.is_on_the_brink}><Scene/></div>
+      <div class="stage" class.alarmed={outing.trip.temper.is_on_the_brink}><Scene/></div>
       if game.phase == :shopping and controls.stick is some(stick) { <Joystick stick={stick}/> }
     </div>
     <div class="spinners">

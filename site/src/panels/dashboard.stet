@@ -1,6 +1,7 @@
 // The bar above the store: how he's doing, what he wants, and what's left to buy.
 import icons { Icon }
 import ../game
+import ../outing
 import ../rules/goods { sale_percent }
 import ../rules/statement { balance }
 import ../rules/ticks { clock }
@@ -13,13 +14,13 @@ import ./tap_button { TapButton }
 pub view Dashboard() {
   <header class="dashboard">
     <div class="toddler">
-      <Face expression={game.face} fuss={game.fuss}/>
+      <Face expression={outing.face} fuss={outing.fuss}/>
       <FussMeter/>
       <Cravings/>
     </div>
     <ShoppingList/>
     <div class="corner">
-      <span class="clock" role="timer">{clock(game.trip.ticks)}</span>
+      <span class="clock" role="timer">{clock(outing.trip.ticks)}</span>
       <TapButton
         class="icon"
         aria-label="Mute"
@@ -33,14 +34,14 @@ pub view Dashboard() {
       </TapButton>
     </div>
     <Minimap/>
-    if game.today is some(day) {
+    if outing.today is some(today) {
       <p class="today">
-        <b>{day.label}</b>
-        <span>{day.mood.label}</span>
-        if game.prices == :sale { <span class="sale">"Treats {sale_percent}% off"</span> }
-        <span class.overspent={game.money_left < 0.00}>
+        <b>{today.weekday.label}</b>
+        <span>{today.weekday.mood.label}</span>
+        if outing.prices == :sale { <span class="sale">"Treats {sale_percent}% off"</span> }
+        <span class.overspent={outing.money_left < 0.00}>
           <span class="wide-only">"Treat money: "</span>
-          <b class="money">{balance(game.money_left)}</b>
+          <b class="money">{balance(outing.money_left)}</b>
         </span>
       </p>
     }
@@ -48,12 +49,12 @@ pub view Dashboard() {
 }
 
 view FussMeter() {
-  <div class="fuss" role="meter" aria-label="Fuss" aria-valuenow={game.fuss}>
+  <div class="fuss" role="meter" aria-label="Fuss" aria-valuenow={outing.fuss}>
     <div
-      style.width="{game.fuss}%"
-      style.background-color="hsl({130 - game.fuss * 13 / 10} 75% 38%)"
+      style.width="{outing.fuss}%"
+      style.background-color="hsl({130 - outing.fuss * 13 / 10} 75% 38%)"
     ></div>
-    <span>"Fuss {game.fuss}%"</span>
+    <span>"Fuss {outing.fuss}%"</span>
   </div>
 }
 
@@ -62,7 +63,7 @@ const fewest_pictures = 2
 // There's a count for each place where the row could be cut short, and the style sheet shows the
 // one that suits its width. A count is as wide as a picture, so it never stands for just one.
 view Cravings() {
-  live treats = game.trip.toddler.cravings().map(it => it.treat)
+  live treats = outing.trip.toddler.cravings().map(it => it.treat)
 
   <div class="cravings" class.crowded={@treats.size > fewest_pictures} role="status">
     if @treats.is_empty() { "No cravings" } else { <span class="wants">"Wants"</span> }
@@ -82,17 +83,17 @@ view Cravings() {
 
 view ShoppingList() {
   <ul class="shopping-list" aria-label="Shopping list">
-    for grocery in game.trip.list {
+    for grocery in outing.trip.list {
       <li>
         <ItemIcon item={:grocery(grocery)}/>
-        if game.still_needed.has(grocery) {
+        if outing.still_needed.has(grocery) {
           <span>{grocery.label}</span>
         } else {
           <del>{grocery.label}</del>
         }
       </li>
     }
-    if game.still_needed.is_empty() and not game.trip.is_over() {
+    if outing.still_needed.is_empty() and not outing.trip.is_over() {
       <li class="all-done" role="alert"><span>"That's everything. To the checkout!"</span></li>
     }
   </ul>

@@ -1,6 +1,7 @@
 // The end of a trip: the verdict, the stars and the receipt.
 import icons { Icon }
 import ../game
+import ../outing
 import ../rules/receipt { ring_up }
 import ../rules/stars { Star, stars_for }
 import ../saves
@@ -18,11 +19,11 @@ table verdict(stars: Int) -> Str {
 }
 
 fn carry_on() {
-  if game.today is none { game.start() } else { game.continue_week() }
+  if outing.today is none { game.start() } else { game.continue_week() }
 }
 
 pub view Ending() {
-  live earned = stars_for(game.trip)
+  live earned = stars_for(outing.trip)
 
   <Modal
     class="ending"
@@ -31,10 +32,10 @@ pub view Ending() {
     on.enter={carry_on()}
   >
     <div class="poster" tabindex="-1" autofocus>
-      <Face expression={game.face} fuss={game.fuss}/>
+      <Face expression={outing.face} fuss={outing.fuss}/>
       <h2>{verdict(@earned.size)}</h2>
       // A phone has no room for the receipt beside this, and it can be longer than the screen.
-      <p class="total">"Total ${ring_up(game.trip.basket, game.prices).total}"</p>
+      <p class="total">"Total ${ring_up(outing.trip.basket, outing.prices).total}"</p>
       match game.save_news {
         :nothing => {}
         :new_best => <p class="new-best">"Your best yet in this mood!"</p>
@@ -42,7 +43,7 @@ pub view Ending() {
           <p role="alert">"Your week has moved on in another tab, so this trip doesn't count."</p>
         }
       }
-      if not game.trip.has_paid {
+      if not outing.trip.has_paid {
         <p>"You pay for what you have, and flee. Only a finished trip earns stars."</p>
       }
       <ul class="stars">
@@ -55,13 +56,13 @@ pub view Ending() {
         }
       </ul>
       <div class="haul">
-        for i, item in game.trip.basket key i {
+        for i, item in outing.trip.basket key i {
           <span class.smuggled={item is :treat(_)}><ItemIcon item={item}/></span>
         }
       </div>
       <div class="choices">
         <button class="primary" on.click={carry_on()}>
-          if game.today is none {
+          if outing.today is none {
             "Same list again"
           } else if saves.unfinished_week is some(week) and week.today() is none {
             "See the statement"
@@ -72,6 +73,6 @@ pub view Ending() {
         <button on.click={game.new_trip()}>"New trip"</button>
       </div>
     </div>
-    <Printout trip={game.trip} prices={game.prices}/>
+    <Printout trip={outing.trip} prices={outing.prices}/>
   </Modal>
 }

@@ -1,6 +1,7 @@
 // The first screen, which explains the game.
 import widgets/dialog
 import ../game
+import ../outing
 import ../rules/expression { Expression }
 import ../rules/temper { Mood }
 import ../rules/ticks { clock }
@@ -21,7 +22,7 @@ pub view Welcome() {
     on.enter={game.start()}
   >
     <div class="title">
-      <Face expression={mood_face(game.mood)} fuss={35 * Int(game.mood)}/>
+      <Face expression={mood_face(outing.chosen_mood)} fuss={35 * Int(outing.chosen_mood)}/>
       <h1><small>"Past the "</small>"Candy Aisle"</h1>
     </div>
     <p class="pitch">
@@ -31,7 +32,7 @@ pub view Welcome() {
     <ControlsHelp/>
     <div class="moods" role="group" aria-label="His mood">
       for mood in Mood.all {
-        <button aria-pressed={mood == game.mood} on.click={game.choose_mood(mood)}>
+        <button aria-pressed={mood == outing.chosen_mood} on.click={outing.choose_mood(mood)}>
           {mood.label}
           <Best mood={mood}/>
         </button>

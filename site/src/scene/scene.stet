@@ -1,6 +1,7 @@
 // The store and everything in it.
 import math { pi }
-import ../game
+import ../frames
+import ../outing
 import ../rules/cart { Cart }
 import ../rules/floor_plan { Distraction }
 import ../rules/sight { sight_range }
@@ -16,25 +17,25 @@ import ./shapes { coordinates }
 pub view Scene() {
   <div
     class="world"
-    style.--across={game.drawn_cart.position.x / F64(floor_plan.width)}
-    style.--down={game.drawn_cart.position.y / F64(floor_plan.height)}
+    style.--across={frames.drawn_cart.position.x / F64(floor_plan.width)}
+    style.--down={frames.drawn_cart.position.y / F64(floor_plan.height)}
   >
     <Store/>
     <svg viewBox="0 0 {floor_plan.width} {floor_plan.height}" role="img" aria-label="The store">
-      <PickingZones groceries={game.still_needed}/>
-      if game.still_needed.is_empty() { <OpenCheckout ticks={game.trip.ticks_spent_on(:pay)}/> }
-      <Beam cart={game.drawn_cart}/>
-      <Memories seat={game.drawn_cart.position}/>
+      <PickingZones groceries={outing.still_needed}/>
+      if outing.still_needed.is_empty() { <OpenCheckout ticks={outing.trip.ticks_spent_on(:pay)}/> }
+      <Beam cart={frames.drawn_cart}/>
+      <Memories seat={frames.drawn_cart.position}/>
       <Displays/>
       <Family
-        cart={game.drawn_cart}
-        basket={game.trip.basket}
-        reaching_to={game.trip.reaching_for()?.remembered_at}
+        cart={frames.drawn_cart}
+        basket={outing.trip.basket}
+        reaching_to={outing.trip.reaching_for()?.remembered_at}
       />
-      if game.is_waiting {
-        <Speech words="Steer to start" seat={game.drawn_cart.position}/>
-      } else if game.face.words() is some(words) {
-        <Speech words={words} seat={game.drawn_cart.position}/>
+      if outing.is_waiting {
+        <Speech words="Steer to start" seat={frames.drawn_cart.position}/>
+      } else if outing.face.words() is some(words) {
+        <Speech words={words} seat={frames.drawn_cart.position}/>
       }
     </svg>
   </div>
@@ -53,7 +54,7 @@ view Beam(cart: Cart) {
 
 // A thread runs to each place that he remembers.
 view Memories(seat: Vector) {
-  for craving in game.trip.toddler.cravings() key craving.treat {
+  for craving in outing.trip.toddler.cravings() key craving.treat {
     <polyline
       class="memory"
       points="{craving.remembered_at.x},{craving.remembered_at.y} {coordinates(seat)}"
@@ -66,15 +67,15 @@ view Displays() {
   for distraction in Distraction.all {
     <Exhibit
       distraction={distraction}
-      novelty={game.trip.toddler.novelty_left(distraction)}
-      seconds={F64(game.trip.ticks) / F64(ticks_per_second)}
+      novelty={outing.trip.toddler.novelty_left(distraction)}
+      seconds={F64(outing.trip.ticks) / F64(ticks_per_second)}
     />
   }
-  for temptation in game.trip.toddler.temptations key temptation.treat {
+  for temptation in outing.trip.toddler.temptations key temptation.treat {
     <TreatDisplay temptation={temptation}/>
   }
-  <Ghosts temptations={game.trip.toddler.temptations}/>
-  for grocery in game.still_needed {
-    <GroceryDisplay grocery={grocery} ticks={game.trip.ticks_spent_on(:pick(grocery))}/>
+  <Ghosts temptations={outing.trip.toddler.temptations}/>
+  for grocery in outing.still_needed {
+    <GroceryDisplay grocery={grocery} ticks={outing.trip.ticks_spent_on(:pick(grocery))}/>
   }
 }
