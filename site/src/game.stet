@@ -33,10 +33,26 @@ pub fn start_week() {
   continue_week()
 }
 
+// What comes after a receipt.
+pub type Next = same_list | next_day | statement
+
+pub live next: Next = if outing.today is none { :same_list } else { @next_in_week }
+
+live next_in_week: Next = if saves.unfinished_week is some(week) and week.today() is none {
+  :statement
+} else {
+  :next_day
+}
+
+pub fn go_to_next() {
+  if @next == :same_list { start() } else { continue_week() }
+}
+
+// Goes to whatever the saved week has next. If that has been erased, the player starts over.
 pub fn continue_week() {
   saves.read_week_again()
   week = saves.unfinished_week else return new_trip()
-  if week.today() is none { close_week(week) } else { start_day(week) }
+  if @next_in_week == :statement { close_week(week) } else { start_day(week) }
 }
 
 fn start_day(take week: Week) {

@@ -1,10 +1,11 @@
 // What lasts through a reload, a second tab, full storage, damage and an update of the game.
+import json
 import test_tabs { BrowserTab, css, open_tab, wait }
 import ./player {
   continue_from, day_line, grab_at_the_front, numbers, open_muted, open_with_week_on, setting,
   spin_to_meltdown, spots,
 }
-import ./rules/week { seed_that_puts, week_on }
+import ./rules/week { seed_that_puts, spendthrift_week, week_on }
 
 with test_tabs
 
@@ -53,6 +54,16 @@ test "when two tabs play the same day, only the first to end it counts" {
     tab.click("Next day")
     expect day_line(tab).first() == "Thursday"
   }
+}
+
+test "the receipt's button goes by the saved week, even after a change that the tab didn't hear" {
+  set_time_limit(120s)
+  tab = open_muted()
+  continue_from(tab, week_on(:thursday, 0))
+  spin_to_meltdown(tab)
+  tab.store(:local, "candy-aisle-week", json.encode(spendthrift_week(5)), is_heard: false)
+  tab.click("Next day")
+  expect tab.is_visible("Your week's statement")
 }
 
 test "with storage full, the week goes on until a reload" {

@@ -1,10 +1,9 @@
 // The end of a trip: the verdict, the stars and the receipt.
 import icons { Icon }
-import ../game
+import ../game { Next }
 import ../outing
 import ../rules/receipt { ring_up }
 import ../rules/stars { Star, stars_for }
-import ../saves
 import ../scene/goods_art { ItemIcon }
 import ./face { Face }
 import ./modal { Modal }
@@ -18,8 +17,10 @@ table verdict(stars: Int) -> Str {
   else  => "He never knew"
 }
 
-fn carry_on() {
-  if outing.today is none { game.start() } else { game.continue_week() }
+table words_for(next: Next) -> Str {
+  :same_list => "Same list again"
+  :next_day  => "Next day"
+  :statement => "See the statement"
 }
 
 pub view Ending() {
@@ -29,7 +30,7 @@ pub view Ending() {
     class="ending"
     aria-label="The end of the trip"
     on.close={game.new_trip()}
-    on.enter={carry_on()}
+    on.enter={game.go_to_next()}
   >
     <div class="poster" tabindex="-1" autofocus>
       <Face expression={outing.face} fuss={outing.fuss}/>
@@ -61,15 +62,7 @@ pub view Ending() {
         }
       </div>
       <div class="choices">
-        <button class="primary" on.click={carry_on()}>
-          if outing.today is none {
-            "Same list again"
-          } else if saves.unfinished_week is some(week) and week.today() is none {
-            "See the statement"
-          } else {
-            "Next day"
-          }
-        </button>
+        <button class="primary" on.click={game.go_to_next()}>{words_for(game.next)}</button>
         <button on.click={game.new_trip()}>"New trip"</button>
       </div>
     </div>
