@@ -38,7 +38,7 @@ fn pressure(control: Control) -> F64 {
   if is_held { 1.0 } else { 0.0 }
 }
 
-pub fn is_browser_shortcut(event: KeyEvent) -> Bool { event.ctrl or event.meta or event.alt }
+fn is_browser_shortcut(event: KeyEvent) -> Bool { event.ctrl or event.meta or event.alt }
 
 pub fn is_pause_key(event: KeyEvent) -> Bool {
   event.code is "KeyP" | "Escape" and not event.repeat and not is_browser_shortcut(event)

@@ -6,6 +6,7 @@ import ../rules/statement { Figures, Statement, balance }
 import ../rules/ticks { clock, ticks_per_second }
 import ../rules/week { Weekday }
 import ../saves
+import ./main_button { MainButton }
 import ./modal { Modal }
 
 data Row { day: Text, stars: Int, time: Text, treats: Text, total: Text }
@@ -33,27 +34,14 @@ pub view Accounts(statement: Statement) {
   ]
   live table = data_table.table(@rows, it => it.day, @columns)
 
-  // A statement that's closed is gone for good, so an Enter that was meant for the receipt mustn't
-  // close it.
-  var is_new = true
-
-  task wait_a_second {
-    await sleep(1s)
-    @is_new = false
-  }
-
-  <Modal
-    class="poster statement"
-    aria-label="Statement"
-    on.close={game.new_trip()}
-    on.enter={if not @is_new { game.new_trip() }}
-    on.keydown={if @is_new and event.key == "Enter" { event.prevent_default() }}
-  >
+  <Modal class="poster statement" aria-label="Statement" on.close={game.new_trip()}>
     <h2 tabindex="-1" autofocus>"Your week's statement"</h2>
     <data_table.Table table={@table} label="The five days" cards={false}/>
     <p class="total">"Treat money: {balance(statement.money_left)}"</p>
     <BestWeek/>
-    <button class="primary" on.click={game.new_trip()}>"Done"</button>
+    // A statement that's closed is gone for good, so an Enter that was meant for the receipt
+    // mustn't close it.
+    <MainButton enter_delay={1s} on.press={game.new_trip()}>"Done"</MainButton>
   </Modal>
 }
 

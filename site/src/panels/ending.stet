@@ -6,6 +6,7 @@ import ../rules/receipt { ring_up }
 import ../rules/stars { Star, stars_for }
 import ../scene/goods_art { ItemIcon }
 import ./face { Face }
+import ./main_button { MainButton }
 import ./modal { Modal }
 import ./printout { Printout }
 
@@ -26,12 +27,7 @@ table words_for(next: Next) -> Str {
 pub view Ending() {
   live earned = stars_for(outing.trip)
 
-  <Modal
-    class="ending"
-    aria-label="The end of the trip"
-    on.close={game.new_trip()}
-    on.enter={game.go_to_next()}
-  >
+  <Modal class="ending" aria-label="The end of the trip" on.close={game.new_trip()}>
     <div class="poster" tabindex="-1" autofocus>
       <Face expression={outing.face} fuss={outing.fuss}/>
       <h2>{verdict(@earned.size)}</h2>
@@ -62,7 +58,7 @@ pub view Ending() {
         }
       </div>
       <div class="choices">
-        <button class="primary" on.click={game.go_to_next()}>{words_for(game.next)}</button>
+        <MainButton on.press={game.go_to_next()}>{words_for(game.next)}</MainButton>
         <button on.click={game.new_trip()}>"New trip"</button>
       </div>
     </div>

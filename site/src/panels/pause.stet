@@ -1,5 +1,6 @@
 import ../controls
 import ../game
+import ./main_button { MainButton }
 import ./modal { Modal }
 import ./welcome { ControlsHelp }
 
@@ -8,13 +9,12 @@ pub view Pause() {
     class="poster"
     aria-label="Paused"
     on.close={game.resume()}
-    on.enter={game.resume()}
     on.keydown={if controls.is_pause_key(event) { game.resume() }}
   >
     <h2>"Deep breaths"</h2>
     <ControlsHelp/>
     <div class="choices">
-      <button class="primary" autofocus on.click={game.resume()}>"Keep shopping"</button>
+      <MainButton autofocus on.press={game.resume()}>"Keep shopping"</MainButton>
       <button on.click={game.new_trip()}>"Abandon the cart"</button>
     </div>
   </Modal>

@@ -12,15 +12,11 @@ import ../scene/family { FamilyArt }
 import ../scene/goods_art { ItemArt }
 import ./accounts { BestWeek }
 import ./face { Face }
+import ./main_button { MainButton }
 import ./modal { Modal }
 
 pub view Welcome() {
-  <Modal
-    class="poster welcome"
-    aria-label="Past the Candy Aisle"
-    on.close={game.start()}
-    on.enter={game.start()}
-  >
+  <Modal class="poster welcome" aria-label="Past the Candy Aisle" on.close={game.start()}>
     <div class="title">
       <Face expression={mood_face(outing.chosen_mood)} fuss={35 * Int(outing.chosen_mood)}/>
       <h1><small>"Past the "</small>"Candy Aisle"</h1>
@@ -39,7 +35,7 @@ pub view Welcome() {
       }
     </div>
     <div class="choices">
-      <button class="primary big" autofocus on.click={game.start()}>"Start shopping"</button>
+      <MainButton class="big" autofocus on.press={game.start()}>"Start shopping"</MainButton>
       <button class="big" on.click={ask_to_start_week()}>"Shop a week"</button>
     </div>
     <WeekNote/>
