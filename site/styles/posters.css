@@ -84,6 +84,14 @@ dialog::backdrop { background: #2a1d3399; backdrop-filter: none; }
   font-weight: 800;
 }
 
+/* A device that's played by fingers is told about those instead of the keys. */
+.poster .touch-help { display: none; }
+
+@media (pointer: coarse) {
+  .poster .keys { display: none; }
+  .poster .touch-help { display: block; }
+}
+
 .moods { display: grid; grid-template-columns: repeat(3, 1fr); justify-self: stretch; gap: 8px; }
 
 .moods button {

@@ -48,14 +48,8 @@
 
 .spinners button:active { background: var(--sun); }
 .spinners svg { width: 32px; height: 32px; }
-.poster .touch-help { display: none; }
 
 @media (any-pointer: coarse) {
   .stage { --spinners-height: 84px; }
   .spinners { display: flex; }
-}
-
-@media (pointer: coarse) {
-  .poster .keys { display: none; }
-  .poster .touch-help { display: block; }
 }

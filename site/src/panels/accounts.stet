@@ -5,7 +5,7 @@ import ../game
 import ../rules/statement { Figures, Statement, balance }
 import ../rules/ticks { clock, ticks_per_second }
 import ../rules/week { Weekday }
-import ../saves
+import ./best_week_note { BestWeekNote }
 import ./main_button { MainButton }
 import ./modal { Modal }
 
@@ -38,17 +38,9 @@ pub view Accounts(statement: Statement) {
     <h2 tabindex="-1" autofocus>"Your week's statement"</h2>
     <data_table.Table table={@table} label="The five days" cards={false}/>
     <p class="total">"Treat money: {balance(statement.money_left)}"</p>
-    <BestWeek/>
+    <BestWeekNote/>
     // A statement that's closed is gone for good, so an Enter that was meant for the receipt
     // mustn't close it.
     <MainButton enter_delay={1s} on.press={game.new_trip()}>"Done"</MainButton>
   </Modal>
-}
-
-pub view BestWeek() {
-  best = saves.best_week else return
-
-  <p class="best-week">
-    "Best week: {best.stars} stars in {clock(best.seconds * ticks_per_second)}"
-  </p>
 }

@@ -1,8 +1,9 @@
+// The screen of a paused trip.
 import ../controls
 import ../game
+import ./controls_help { ControlsHelp }
 import ./main_button { MainButton }
 import ./modal { Modal }
-import ./welcome { ControlsHelp }
 
 pub view Pause() {
   <Modal

@@ -10,7 +10,8 @@ import ../scene/displays { burst }
 import ../scene/exhibits { Lobster }
 import ../scene/family { FamilyArt }
 import ../scene/goods_art { ItemArt }
-import ./accounts { BestWeek }
+import ./best_week_note { BestWeekNote }
+import ./controls_help { ControlsHelp }
 import ./face { Face }
 import ./main_button { MainButton }
 import ./modal { Modal }
@@ -39,7 +40,7 @@ pub view Welcome() {
       <button class="big" on.click={ask_to_start_week()}>"Shop a week"</button>
     </div>
     <WeekNote/>
-    <BestWeek/>
+    <BestWeekNote/>
   </Modal>
 }
 
@@ -122,14 +123,4 @@ view Lessons() {
       </p>
     </li>
   </ul>
-}
-
-pub view ControlsHelp() {
-  <p class="keys">
-    <span><b>"Slide"</b><kbd>"←"</kbd><kbd>"↑"</kbd><kbd>"↓"</kbd><kbd>"→"</kbd></span>
-    <span><b>"Spin"</b><kbd>"Q"</kbd><kbd>"E"</kbd></span>
-    <span><b>"Pause"</b><kbd>"P"</kbd></span>
-    <small>"W A S D or dragging the mouse slides too, and J and L spin."</small>
-  </p>
-  <p class="keys touch-help">"Drag anywhere to slide. Hold a yellow button to spin."</p>
 }
