@@ -33,7 +33,13 @@
 
 .more { display: none; color: var(--paper); font-size: 13px; text-align: center; }
 
-/* A count shows if there's no room for two more things, and it hides whatever comes after it. */
+/* A count shows if there's no room for two more things, and it hides whatever comes after it. So the
+   count after n pictures shows below (n + 2) * 30 pixels, and with 14 treats, n goes from 2 to 12.
+
+   Each line is spelled out, since a container query can't read n from the element. Sharing the rest
+   by `display: var(…)`, or working out a width by `calc()`, would be too much for the simulated
+   browser. The tests in which he craves something would move to Chromium, and take four times as
+   long. */
 @container (width < 120px) { [data-after="2"] { display: block; ~ .more, ~ * svg { display: none; } } }
 @container (width < 150px) { [data-after="3"] { display: block; ~ .more, ~ * svg { display: none; } } }
 @container (width < 180px) { [data-after="4"] { display: block; ~ .more, ~ * svg { display: none; } } }
