@@ -1,4 +1,5 @@
 @import "stet/look";
+@import "./styles/layout.css";
 @import "./styles/store.css";
 @import "./styles/scene.css";
 @import "./styles/dashboard.css";

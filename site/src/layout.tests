@@ -1,4 +1,4 @@
-// These check that the layout has room for the dashboard, whatever it shows.
+// These check that styles/layout.css has room for the dashboard, whatever it shows.
 import test_tabs { BrowserTab, css, wait }
 import ./measure { dashboard_parts, is_dashboard_whole, is_inside, screen_sizes }
 import ./panels/cravings { expect_whole_cravings, pictured }

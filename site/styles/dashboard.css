@@ -1,25 +1,16 @@
-/* The bar above the store. */
+/* The bar above the store. Whatever depends on the screen's size is in layout.css. */
 
-/* If there's too little room, it's the shopping list that shrinks. */
-.dashboard {
-  display: grid;
-  grid-template-columns: minmax(min-content, 1fr) auto minmax(min-content, 1fr);
-  align-items: center;
-  gap: 4px 20px;
-  padding: 6px 16px;
-}
+.dashboard { display: grid; align-items: center; }
 
-/* The second column has room for "Fuss 100%", and for "Wants" with two pictures. Its text follows
-   the browser's default size, as far as each screen has room for it. */
+/* The second column has room for "Fuss 100%", and for "Wants" with two pictures. */
 .toddler {
   display: grid;
   grid-template-columns: min-content minmax(max(7.25em, 3.2em + 60px), 1fr);
   align-items: center;
-  gap: 2px 10px;
-  font-size: min(1em, var(--largest-text, 24px));
+  row-gap: 2px;
 }
 
-.face { width: 72px; max-width: none; stroke-width: 2.5; }
+.face { max-width: none; stroke-width: 2.5; }
 .toddler .face { grid-row: span 2; }
 
 .fuss {
@@ -53,13 +44,10 @@
 .shopping-list {
   position: relative;
   display: grid;
-  grid-template-columns: repeat(9, minmax(0, 60px));
   margin: 0;
-  padding: 6px 10px;
   border-radius: 8px;
   background: var(--paper);
   color: var(--ink);
-  font-size: 12px;
   font-weight: 600;
 }
 
@@ -78,7 +66,7 @@
   text-align: center;
 }
 
-.corner { display: flex; justify-content: end; align-items: center; gap: 8px; }
+.corner { display: flex; justify-content: end; align-items: center; }
 
 /* Larger text would make these grow too, but they're already as big as a thumb. */
 .corner button {
@@ -91,7 +79,7 @@
   color: var(--paper);
 }
 
-.clock { font-size: 26px; font-weight: 800; font-variant-numeric: tabular-nums; }
+.clock { font-weight: 800; font-variant-numeric: tabular-nums; }
 
 /* With another finger down, the browser would take a tap for the start of a pinch. And a finger's
    events go to whatever it landed on, which mustn't be an icon that may be replaced. */
@@ -101,12 +89,9 @@
 /* If its width counted, it would widen the outer columns and squeeze the list. */
 .today {
   contain: inline-size;
-  display: flex;
   grid-column: 1 / -1;
   justify-content: center;
-  gap: 1.1em;
   margin: 0;
-  font-size: 15px;
   line-height: 1.1;
   white-space: nowrap;
 }
@@ -116,51 +101,4 @@
 
 @media (prefers-reduced-motion: no-preference) {
   .face.screaming { animation: wiggle 0.12s 24 alternate; }
-}
-
-@media (max-width: 1040px) and (orientation: portrait) {
-  .dashboard { grid-template-columns: minmax(0, 1fr) auto; gap: 6px 10px; padding-inline: 10px; }
-  .toddler { --largest-text: 4.8vw; }
-  .shopping-list { grid-area: 2 / 1 / 3 / 3; justify-content: space-evenly; }
-}
-
-@media (max-width: 1040px) and (orientation: landscape), (max-width: 620px) {
-  .toddler .face { width: 54px; }
-
-  .shopping-list {
-    grid-template-columns: repeat(9, minmax(0, 34px));
-    padding: 3px 6px;
-    font-size: 0;
-  }
-
-  .shopping-list .item-icon { width: 100%; }
-  .clock { font-size: 18px; }
-  .today { font-size: 12px; }
-}
-
-@media (max-width: 1040px) and (orientation: landscape) {
-  .toddler { --largest-text: max(16px, 2.5vw); }
-}
-
-/* In one row, the list's pictures would be too small to make out. */
-@media (max-width: 660px) and (orientation: landscape) {
-  .dashboard { column-gap: 10px; padding-inline: 10px; }
-  .shopping-list { grid-template-columns: repeat(5, minmax(0, 34px)); }
-  .shopping-list .item-icon { height: 25px; }
-}
-
-/* A sale always takes a second line here, so the store doesn't jump when the money's text grows. */
-@media (max-width: 440px) {
-  .today:has(.sale) { display: grid; grid-template-columns: 1fr 1fr; gap: 2px 1.1em; }
-  .today:has(.sale) > :nth-child(odd) { justify-self: end; }
-}
-
-@media (max-width: 374px) {
-  .toddler { font-size: clamp(13px, 0.8125rem, 4.1vw); }
-}
-
-@media (max-width: 374px), (max-width: 540px) and (orientation: landscape) {
-  .toddler { column-gap: 6px; }
-  .toddler .face { width: 40px; }
-  .corner { gap: 4px; }
 }

@@ -1,7 +1,7 @@
-/* The window onto the store, and the controls for fingers. */
+/* The window onto the store, and the controls for fingers. Their places are in layout.css. */
 
 .controls { position: relative; user-select: none; -webkit-user-select: none; }
-.stage { position: absolute; inset: 0; overflow: clip; container-type: size; }
+.stage { position: absolute; overflow: clip; container-type: size; }
 
 .touchpad, .joystick {
   position: absolute;
@@ -15,8 +15,7 @@
 @property --across { syntax: "<number>"; inherits: false; initial-value: 0; }
 @property --down { syntax: "<number>"; inherits: false; initial-value: 0; }
 
-/* The store is centered if it fits. If it doesn't, it slides to keep the cart in the middle. Its
-   front wall stops above any spin buttons, which would otherwise cover the checkout. */
+/* The store is centered if it fits. If it doesn't, it slides to keep the cart in the middle. */
 .world {
   --room-y: calc(100cqh - var(--spinners-height, 0px));
   --width: max(min(100cqw, var(--room-y) * 16 / 9), 940px);
@@ -34,7 +33,7 @@
 
 .joystick { fill: #fff5; stroke: #33243a88; stroke-width: 2; pointer-events: none; }
 
-.spinners { display: none; position: absolute; right: 14px; bottom: 12px; gap: 12px; }
+.spinners { position: absolute; }
 
 .spinners button {
   width: 72px;
@@ -48,8 +47,3 @@
 
 .spinners button:active { background: var(--sun); }
 .spinners svg { width: 32px; height: 32px; }
-
-@media (any-pointer: coarse) {
-  .stage { --spinners-height: 84px; }
-  .spinners { display: flex; }
-}
