@@ -131,6 +131,16 @@ pub spec fn Toddler.has_watched_on_from(self, earlier: Toddler, gaze: Gaze) -> B
   }
 }
 
+// His feeling for each treat moves on by one tick of seeing it or not, and then by any grasp at it.
+pub spec fn Toddler.has_felt_on_from(self, earlier: Toddler, gaze: Gaze, grasp: Grasp?) -> Bool {
+  every i, before in earlier.temptations {
+    is_seen = @watching is none and gaze.sees(before.at, shelves)
+    @temptations[i] == before.after_tick(is_seen)
+      or (grasp is some(outcome)
+        and @temptations[i].has_been_grasped(before.after_tick(is_seen), outcome))
+  }
+}
+
 // Only an undistracted glimpse of a treat changes where he thinks it is, and that puts him right.
 pub spec fn Toddler.has_remembered_on_from(self, earlier: Toddler, gaze: Gaze) -> Bool {
   every i, before in earlier.temptations {

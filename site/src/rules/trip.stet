@@ -123,12 +123,8 @@ pub fn Trip.tick(edit self, steering: Steering) {
 
   // He does notice each treat that he can see, unless he's watching a distraction. Nothing else
   // changes how he feels about one, apart from grabbing it or finding it gone.
-  claim old @is_over() or every i, before in old @toddler.temptations {
-    is_seen = @toddler.watching is none and @cart.gaze().sees(before.at, shelves)
-    @toddler.temptations[i] == before.after_tick(is_seen)
-      or (@grasp_since(old self) is some(grasp)
-        and @toddler.temptations[i].has_been_grasped(before.after_tick(is_seen), grasp))
-  }
+  claim old @is_over()
+    or @toddler.has_felt_on_from(old @toddler, @cart.gaze(), @grasp_since(old self))
 
   // He remembers a craving just where he last saw it while undistracted.
   claim old @is_over() or @toddler.has_remembered_on_from(old @toddler, @cart.gaze())
@@ -206,13 +202,7 @@ fn Trip.is_steady(self) -> Bool { @cart.spin.abs() <= steady_spin }
 
 // Returns his upset, if he has come up empty.
 fn Trip.mind_toddler(edit self, gaze: Gaze) -> List<Trouble> {
-  claim every i, before in old @toddler.temptations {
-    is_seen = @toddler.watching is none and gaze.sees(before.at, shelves)
-    @toddler.temptations[i] == before.after_tick(is_seen)
-      or (@grasp_since(old self) is some(grasp)
-        and @toddler.temptations[i].has_been_grasped(before.after_tick(is_seen), grasp))
-  }
-
+  claim @toddler.has_felt_on_from(old @toddler, gaze, @grasp_since(old self))
   claim @toddler.has_remembered_on_from(old @toddler, gaze)
   claim @toddler.has_watched_on_from(old @toddler, gaze)
   claim @toddler.has_reached_on_from(old @toddler, gaze.eye, @grasp_since(old self))
