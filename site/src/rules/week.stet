@@ -48,7 +48,12 @@ pub fn Week.new(seed: Int) -> Week {
 }
 
 // This is the first unfinished day.
-pub fn Week.today(self) -> Weekday? { Weekday.all.get(@days.size) }
+pub fn Week.today(self) -> Weekday? {
+  // The fourth and fifth days have sale prices, and no other has.
+  claim (prices_on(result) == :sale) == (3 <= @days.size <= 4)
+
+  Weekday.all.get(@days.size)
+}
 
 pub fn Week.todays_trip(self) -> Trip? {
   claim (result is none) == (@days.size == 5)
@@ -100,11 +105,6 @@ pub fn Week.end_day(edit self, morning: Week, trip: Trip) -> Bool {
       and (day.stars > 0) == trip.has_paid
       and @memories == trip.toddler.memories()
       and @seed == old @seed
-  }
-
-  // Only the fourth and fifth days are ever added at sale prices, and they always are.
-  claim if result {
-    @days.last() is some(day) and (day.prices == :sale) == (@days.size >= 4)
   }
 
   // The same morning can never be counted again.
