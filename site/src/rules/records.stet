@@ -7,6 +7,9 @@ pub type StarCount = Int where 1 <= it <= 5
 pub data Record { mood: Mood, stars: StarCount, ticks: Size }
 pub Record is Json
 
+// A higher rank is better. Stars come first, and the time is negated since less of it is better.
+fn Record.rank(self) -> (Int, Int) { (@stars, -@ticks) }
+
 pub data Records { bests: List<Record> = [] }
 pub Records is Json
 
@@ -31,10 +34,7 @@ pub fn Records.offer(edit self, record: Record) -> Bool {
   // A trip in one mood never costs the player a record in another.
   claim every kept in old @bests { kept.mood == record.mood or @bests.has(kept) }
 
-  if @best(record.mood) is some(best) and (record.stars, best.ticks) <= (best.stars, record.ticks) {
-    return false
-  }
-
+  if @best(record.mood) is some(best) and record.rank() <= best.rank() { return false }
   @bests.retain(it => it.mood != record.mood)
   @bests.push(record)
   true

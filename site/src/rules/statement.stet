@@ -58,6 +58,9 @@ pub fn balance(money_left: Usd) -> Text {
 
 pub data Score { stars: Int, seconds: Size } where 5 <= stars <= 25
 
+// A higher rank is better. Stars come first, and the time is negated since less of it is better.
+fn Score.rank(self) -> (Int, Int) { (@stars, -@seconds) }
+
 // A trip earns stars just when it's paid for.
 pub fn Statement.score(self) -> Score? {
   if @rows.size != 5 or @rows.any(it => it.stars == 0) or @money_left < 0.00 { return none }
@@ -86,9 +89,6 @@ pub fn BestWeek.offer(edit self, statement: Statement) {
   }
 
   offered = statement.score() else return
-  if @score is some(best) and (offered.stars, best.seconds) <= (best.stars, offered.seconds) {
-    return
-  }
-
+  if @score is some(best) and offered.rank() <= best.rank() { return }
   @score = offered
 }
