@@ -10,8 +10,7 @@ pub fn cues_between(before: Trip, after: Trip) -> List<Cue> {
 fn tally(trip: Trip, cue: Cue) -> Int {
   match cue {
     :picked => trip.basket.count(it => it is :grocery(_))
-    :craved =>
-      trip.toddler.temptations.count(it => it.feeling is not :curious(_)) + trip.letdowns.size
+    :craved => trip.cravings_so_far()
     :distracted => Int(trip.toddler.watching is not none)
     :crashed => trip.crashes
     :whimpered => trip.temper.near_tantrums.size

@@ -23,7 +23,6 @@ fn deserves(trip: Trip, star: Star) -> Bool {
     :calm => trip.temper.near_tantrums.is_empty()
     :thrifty => trip.basket.all(item => item is :grocery(_))
     :quick => trip.ticks < 60 * ticks_per_second
-    :unseen =>
-      trip.letdowns.is_empty() and trip.toddler.temptations.all(it => it.feeling is :curious(_))
+    :unseen => trip.cravings_so_far() == 0
   }
 }

@@ -89,6 +89,12 @@ pub fn Trip.still_needed(self) -> List<Grocery> {
   @list.filter(it => not @basket.has(:grocery(it)))
 }
 
+// How many cravings he has had today, with those that he woke with. Coming up empty leaves him
+// merely curious again, so the letdowns are all that's left of those cravings.
+pub fn Trip.cravings_so_far(self) -> Int {
+  @toddler.temptations.count(it => it.feeling is :craving(_) | :satisfied) + @letdowns.size
+}
+
 pub fn Trip.recent_grasp(self) -> Grasp? {
   (grasp, tick) = try @last_grasp
   if @ticks - tick < 2 * ticks_per_second { grasp } else { none }
