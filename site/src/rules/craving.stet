@@ -18,6 +18,9 @@ const faintest_craving = 100
 const new_craving = 400
 pub const strongest_craving = 1000
 
+// A look adds this much to a craving's strength on each tick, and looking away takes off just one.
+const strength_per_look = 6
+
 pub type Feeling = curious(interest: Int) | craving(strength: Int) | satisfied
 
 // A craving that he takes to bed: where he last saw the treat, and for how long in all.
@@ -115,7 +118,7 @@ pub fn Temptation.after_tick(self, is_seen: Bool) -> Temptation {
     :curious(interest) if not is_seen => :curious(max(interest - 1, 0))
     :curious(interest) if interest + interest_per_look >= full_interest => :craving(new_craving)
     :curious(interest) => :curious(interest + interest_per_look)
-    :craving(strength) if is_seen => :craving(min(strength + interest_per_look, strongest_craving))
+    :craving(strength) if is_seen => :craving(min(strength + strength_per_look, strongest_craving))
     :craving(strength) => :craving(max(strength - 1, faintest_craving))
     :satisfied => :satisfied
   }

@@ -117,10 +117,10 @@ const spare_spots: List<Point> = [
   at(980, 834), at(1094, 240), at(1150, 66), at(1174, 290), at(1394, 560), at(1534, 200),
 ]
 
-pub table Distraction | label: Str     | cry: Str  | at: Point {
-  lobsters            | "lobster tank" | "Lobsta"  | at(1024, 92)
-  chickens            | "rotisserie"   | "Chicken" | at(712, 86)
-  pinwheel            | "pinwheel"     | "Spinny"  | at(560, 836)
+pub table Distraction | cry: Str  | at: Point {
+  lobsters            | "Lobsta"  | at(1024, 92)
+  chickens            | "Chicken" | at(712, 86)
+  pinwheel            | "Spinny"  | at(560, 836)
 }
 
 fn at(x: Coordinate, y: Coordinate) -> Point { Point { x, y } }

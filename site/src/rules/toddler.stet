@@ -17,6 +17,13 @@ pub const ticks_of_novelty = 5 * ticks_per_second
 // When he's this close to a craving, he knows that it's there without looking.
 pub const pining_range = 170
 
+// On each tick, a craving upsets him by a fixed amount, and by one more for each so much of its
+// strength.
+const upset_in_view = 30
+const strength_per_upset_in_view = 16
+const upset_nearby = 12
+const strength_per_upset_nearby = 40
+
 pub const cravings_kept_overnight = 2
 
 pub type Toddler {
@@ -229,12 +236,14 @@ pub fn Toddler.longings(self, seat: Point) -> List<Trouble> {
   if @watching is not none { return [] }
 
   @cravings().filter_map(craving => {
-    if @in_view.has(craving.treat) {
-      Trouble { cause: :treat(craving.treat), size: 30 + craving.strength() / 16 }
+    size = if @in_view.has(craving.treat) {
+      upset_in_view + craving.strength() / strength_per_upset_in_view
     } else if seat.is_within(pining_range, craving.remembered_at) {
-      Trouble { cause: :treat(craving.treat), size: 12 + craving.strength() / 40 }
+      upset_nearby + craving.strength() / strength_per_upset_nearby
     } else {
-      none
+      return none
     }
+
+    Trouble { cause: :treat(craving.treat), size }
   })
 }

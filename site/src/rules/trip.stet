@@ -20,7 +20,10 @@ pub const picking_range = 72
 const steady_spin = 1.5
 const crash_speed = 150.0
 const crash_upset = 4000
+
+// Once the cart has turned this far without a rest, he's dizzy, and it upsets him on each tick.
 const dizzy_twirl = 2.0 * tau
+const dizzy_upset = 70
 
 pub type Errand = pick(Grocery) | pay
 
@@ -200,7 +203,7 @@ fn Trip.drive(edit self, steering: Steering) -> List<Trouble> {
   turns_before = (@twirl / tau).floor()
   @twirl = if @is_steady() { 0.0 } else { @twirl + @cart.spin.abs() / F64(ticks_per_second) }
   if (@twirl / tau).floor() > turns_before { @pirouettes += 1 }
-  if @is_dizzy() { jolts.push(Trouble { cause: :dizziness, size: 70 }) }
+  if @is_dizzy() { jolts.push(Trouble { cause: :dizziness, size: dizzy_upset }) }
   jolts
 }
 
