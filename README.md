@@ -183,6 +183,7 @@ which it isn't proved never to do.
 These things are proved:
 
 - He can see a thing just when it's within his range and angle, and the line to it touches no shelf.
+  Every fixture counts as a shelf, apart from those that the rules say he sees over.
 - During a trip, a craving starts or grows only on a tick when he can see the treat. Unless he's
   distracted, every such tick builds his interest, which becomes a craving just when it's full.
 - No treat is craved or gets into the cart without 0.7 seconds of seeing in all, that day or earlier
